@@ -1,0 +1,42 @@
+fn text_of(contents: [u8]) -> Text { Xml.parse(contents)[0].text }
+
+test "elements come in document order, with their parents, attributes and own text" {
+  expect Xml.parse(`<a id="1">x<b><c/></b>y<!-- no --><d>&lt;<![CDATA[&]]></d>z</a>`) == [
+    Node {
+      parent: none,
+      name: "a",
+      attributes: [Attribute { name: "id", value: "1" }],
+      text: "xyz",
+    },
+    Node { parent: 0, name: "b", attributes: [], text: "" },
+    Node { parent: 1, name: "c", attributes: [], text: "" },
+    Node { parent: 0, name: "d", attributes: [], text: "<&" },
+  ]
+}
+
+test "the declared encoding is used" {
+  latin = concat([`<?xml version="1.0" encoding="ISO-8859-1"?><a>`, [0xa3], "</a>"])
+  japanese = concat([`<?xml version="1.0" encoding="Shift_JIS"?><a>`, [0x93, 0xfa], "</a>"])
+  expect text_of(latin) == "£" and text_of(japanese) == "日"
+}
+
+test "a broken file is refused, with the place of the mistake" {
+  expect Xml.parse("<a>\n<b></a>") fails NotXml { reason: "mismatched tag: line 2, column 5" }
+  expect Xml.parse(each("", "<a/><a/>", `<?xml version="1.0" encoding="nope"?><a/>`)) fails NotXml {
+    ..,
+  }
+}
+
+test "an entity can't read a file" {
+  expect Xml.parse(`<!DOCTYPE a [<!ENTITY e SYSTEM "other.xml">]><a>&e;</a>`) fails NotXml { .. }
+}
+
+test "entities that expand to gigabytes are refused" {
+  var entities = `<!ENTITY e0 "laugh">`
+  for level in 1..=9 {
+    expansion = "&e{level - 1};".repeat(10)
+    entities.add("<!ENTITY e{level} '{expansion}'>")
+  }
+
+  expect Xml.parse("<!DOCTYPE a [{entities}]><a>&e9;</a>") fails NotXml { .. }
+}
