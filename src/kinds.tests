@@ -1,0 +1,38 @@
+test kind_of {
+  ""                                => :empty
+  "true"                            => :boolean
+  "false"                           => :boolean
+  "True"                            => :text
+  "0"                               => :integer
+  "-007"                            => :integer
+  "+123456789012345678901234567890" => :integer
+  "-+1"                             => :text
+  "-"                               => :text
+  "9.50"                            => :decimal
+  "-.5"                             => :decimal
+  "1.5E-3"                          => :decimal
+  "2e6"                             => :decimal
+  "."                               => :text
+  "1e"                              => :text
+  "9,50"                            => :text
+  "1.2.3"                           => :text
+  "2024-02-29"                      => :date
+  "2024-02-29-05:00"                => :date
+  "2023-02-29"                      => :text
+  "09:30"                           => :time
+  "09:30:15.250Z"                   => :time
+  "25:00"                           => :text
+  "2024-02-29T09:30:00+01:00"       => :datetime
+  "2024-02-29 09:30:00"             => :datetime
+  "2024-02-29T"                     => :text
+  "日本語"                          => :text
+}
+
+test "any text has a kind, and only no text is empty" (value: Text) {
+  expect (kind_of(value) == :empty) == value.is_empty()
+}
+
+test "an integer passes as a decimal, but not the other way round" {
+  expect accepts(:decimal, :integer) and not accepts(:integer, :decimal)
+  expect accepts(:text, :date) and not accepts(:date, :text)
+}
