@@ -1,0 +1,42 @@
+// What can be said about one element's fields. Learning counts these facts, and checking asks
+// whether a rule permits each of them.
+import ./elements { Field, is_attribute }
+import ./kinds { Kind }
+
+pub type Fact =
+  | has(name: Text)
+  | repeats(name: Text)
+  | holds(name: Text, kind: Kind)
+  | precedes(first: Text, second: Text)  // The second child comes directly after the first.
+
+// Whether it says anything about order that these two fields are next to each other.
+pub fn is_ordered_pair(first: Str, second: Str) -> Bool {
+  first != second and not is_attribute(first) and not is_attribute(second)
+}
+
+pub spec fn shows(fields: [Field], fact: Fact) -> Bool {
+  match fact {
+    :has(name) => fields.any(field => field.name == name)
+    :repeats(name) => fields.count(field => field.name == name) > 1
+    :holds(name, kind) => fields.any(field => field.name == name and field.kind == kind)
+    :precedes(first, second) => is_ordered_pair(first, second)
+      and any i in 1..fields.size { fields[i - 1].name == first and fields[i].name == second }
+  }
+}
+
+pub fn facts_of(fields: [Field]) -> Set<Fact> {
+  claim every fact: Fact { result.has(fact) == shows(fields, fact) }
+
+  var facts = Set<Fact>()
+  for at, field in fields {
+    invariant every fact: Fact { facts.has(fact) == shows(fields[..at], fact) }
+
+    facts.add(if facts.has(:has(field.name)) { :repeats(field.name) } else { :has(field.name) })
+    facts.add(:holds(field.name, field.kind))
+    if at > 0 and is_ordered_pair(fields[at - 1].name, field.name) {
+      facts.add(:precedes(fields[at - 1].name, field.name))
+    }
+  }
+
+  facts
+}
