@@ -1,0 +1,43 @@
+// What a schema is, and what it means to keep to one.
+import ./elements { Element, Field, Place, is_attribute }
+import ./kinds { Kind, accepts }
+
+// What a rule says about one attribute or child. Children come in the order of their steps, and
+// those that share a step may come in any order.
+pub data Slot { is_required: Bool, may_repeat: Bool, kinds: List<Kind>, step: Int }
+
+pub fn Slot.takes(self, found: Kind) -> Bool { @kinds.any(listed => accepts(listed, found)) }
+
+// The slots are in the order in which they're written.
+pub data Rule { slots: Map<Text, Slot> = Map() }
+
+// An element whose place has no rule can't have attributes or children.
+pub data Schema { rules: Map<Place, Rule> = Map() }
+
+pub spec fn Rule.allows(self, fields: [Field]) -> Bool {
+  has_slots = every field in fields {
+    @slots.get(field.name) is some(slot) and slot.takes(field.kind)
+  }
+
+  has_right_counts = every name, slot in @slots {
+    count = fields.count(field => field.name == name)
+    (count >= 1 or not slot.is_required) and (count <= 1 or slot.may_repeat)
+  }
+
+  is_in_order = every i in 1..fields.size {
+    if @slots.get(fields[i - 1].name) is some(first)
+        and @slots.get(fields[i].name) is some(second) {
+      first.step <= second.step or is_attribute(fields[i - 1].name) or is_attribute(fields[i].name)
+    }
+  }
+
+  has_slots and has_right_counts and is_in_order
+}
+
+pub spec fn Schema.allows(self, element: Element) -> Bool {
+  if @rules.get(element.place) is some(rule) {
+    rule.allows(element.fields)
+  } else {
+    element.fields.is_empty()
+  }
+}
