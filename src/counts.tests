@@ -1,0 +1,13 @@
+import ./elements { Document }
+
+test "a fact counts once for each element that shows it, across files" {
+  var counts = Counts()
+  for xml in ["<r><i><a/><a/><a/></i><i/></r>", "<r><i><a>1</a></i></r>"] {
+    counts.add_all(Counts.of(Document.parse(xml).elements))
+  }
+
+  tally = counts.tallies[Place { parent: "r", name: "i" }]
+  expect tally.total == 3
+  expect tally.count(:has("a")) == 2 and tally.count(:repeats("a")) == 1
+  expect tally.count(:holds("a", :integer)) == 1 and tally.count(:has("b")) == 0
+}
