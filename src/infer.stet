@@ -1,0 +1,218 @@
+// Turns counts into a schema.
+import ./counts { Counts, Tally }
+import ./elements { Element, Field, Place }
+import ./facts { Fact, is_ordered_pair, shows }
+import ./kinds { Kind }
+import ./order { Link, Member }
+import ./schema { Rule, Schema, Slot }
+
+spec fn ever(seen: [Element], place: Place, fact: Fact) -> Bool {
+  any element in seen { element.place == place and shows(element.fields, fact) }
+}
+
+spec fn invariably(seen: [Element], place: Place, fact: Fact) -> Bool {
+  every element in seen { element.place != place or shows(element.fields, fact) }
+}
+
+pub fn infer(counts: Counts) -> Schema {
+  // Every sample passes.
+  claim every element in counts.seen { result.allows(element) }
+
+  // A field is required exactly if every parent had it.
+  claim every place, rule in result.rules {
+    every name, slot in rule.slots {
+      slot.is_required == invariably(counts.seen, place, :has(name))
+    }
+  }
+
+  // No field, repeat or kind is listed that no sample had.
+  claim every place, rule in result.rules {
+    every name, slot in rule.slots {
+      ever(counts.seen, place, :has(name))
+        and slot.may_repeat == ever(counts.seen, place, :repeats(name))
+        and every kind in slot.kinds { ever(counts.seen, place, :holds(name, kind)) }
+    }
+  }
+
+  var rules = Map<Place, Rule>()
+  for next, tally in counts.tallies {
+    invariant every place, rule in rules {
+      counts.tallies.get(place) is some(its) and fits(rule, its)
+    }
+
+    invariant every place, its in counts.tallies {
+      _rest.has(place) or its.by_fact.is_empty() or rules.has(place)
+    }
+
+    if not tally.by_fact.is_empty() { rules[next] = rule_for(tally) }
+  }
+
+  prove every place, tally in counts.tallies {
+    every fact: Fact {
+      tally.by_fact.has(fact) == ever(counts.seen, place, fact)
+        and (tally.count(fact) == tally.total) == invariably(counts.seen, place, fact)
+    }
+  } by {
+    tally_means(counts, place)
+  }
+
+  schema = Schema { rules }
+  prove every element in counts.seen { schema.allows(element) } by {
+    sample_passes(counts, schema, element)
+  }
+
+  schema
+}
+
+fn rule_for(tally: Tally) -> Rule {
+  claim fits(result, tally)
+
+  members = tally.by_fact.keys().filter_map(fact => if fact is :has(name) {
+    Member { name, count: tally.count(fact) }
+  } else {
+    none
+  })
+
+  links = tally.by_fact.keys().filter_map(fact => if fact is :precedes(first, second) {
+    Link { first, second, count: tally.count(fact) }
+  } else {
+    none
+  })
+
+  steps = order.arrange(members, links)
+
+  var slots = Map<Text, Slot>()
+  for next, step in steps {
+    invariant every name: Text { slots.has(name) == (steps.has(name) and not _rest.has(name)) }
+    invariant every name, slot in slots {
+      slot.step == steps[name] and slot_fits(slot, name, tally)
+    }
+
+    slots[next] = slot_for(tally, next, step)
+  }
+
+  prove every name: Text {
+    if tally.by_fact.has(:has(name)) {
+      members.has(Member { name, count: tally.count(:has(name)) })
+    }
+  }
+
+  prove every first: Text, second: Text {
+    if tally.by_fact.has(:precedes(first, second)) {
+      links.has(Link { first, second, count: tally.count(:precedes(first, second)) })
+    }
+  }
+
+  Rule { slots }
+}
+
+fn slot_for(tally: Tally, name: Text, step: Int) -> Slot {
+  claim result.step == step and slot_fits(result, name, tally)
+
+  Slot {
+    is_required: tally.count(:has(name)) == tally.total,
+    may_repeat: tally.by_fact.has(:repeats(name)),
+    kinds: Kind.all.filter(kind => tally.by_fact.has(:holds(name, kind))),
+    step,
+  }
+}
+
+spec fn slot_fits(slot: Slot, name: Text, tally: Tally) -> Bool {
+  slot.is_required == (tally.count(:has(name)) == tally.total)
+    and slot.may_repeat == tally.by_fact.has(:repeats(name))
+    and every kind: Kind {
+      slot.kinds.has(kind) == tally.by_fact.has(:holds(name, kind))
+    }
+}
+
+spec fn fits(rule: Rule, tally: Tally) -> Bool {
+  has_names = every name: Text { rule.slots.has(name) == tally.by_fact.has(:has(name)) }
+  has_slots = every name, slot in rule.slots { slot_fits(slot, name, tally) }
+  has_order = every first, earlier in rule.slots {
+    every second, later in rule.slots {
+      earlier.step <= later.step or not tally.by_fact.has(:precedes(first, second))
+    }
+  }
+
+  has_names and has_slots and has_order
+}
+
+// The counts say which facts some of a place's elements showed, and which all of them did.
+proof fn counts_mean(counts: Counts, place: Place, fact: Fact) {
+  require counts.tallies.has(place)
+  claim counts.tallies[place].by_fact.has(fact) == ever(counts.seen, place, fact)
+  claim (counts.tallies[place].count(fact) == counts.tallies[place].total)
+    == invariably(counts.seen, place, fact)
+}
+
+proof fn tally_means(counts: Counts, place: Place) {
+  require counts.tallies.has(place)
+
+  spec tally = counts.tallies[place]
+  claim every fact: Fact {
+    tally.by_fact.has(fact) == ever(counts.seen, place, fact)
+      and (tally.count(fact) == tally.total) == invariably(counts.seen, place, fact)
+  } by {
+    counts_mean(counts, place, fact)
+  }
+}
+
+proof fn sample_passes(counts: Counts, schema: Schema, element: Element) {
+  require counts.seen.has(element)
+  require every place, rule in schema.rules {
+    counts.tallies.get(place) is some(tally) and fits(rule, tally)
+  }
+
+  require every place, tally in counts.tallies {
+    tally.by_fact.is_empty() or schema.rules.has(place)
+  }
+
+  claim schema.allows(element)
+
+  prove counts.tallies.has(element.place)
+
+  tally_means(counts, element.place)
+  spec tally = counts.tallies[element.place]
+  spec fields = element.fields
+  prove every fact: Fact {
+    if shows(fields, fact) { tally.by_fact.has(fact) }
+  }
+
+  prove every fact: Fact {
+    if tally.count(fact) == tally.total { shows(fields, fact) }
+  }
+
+  prove every field in fields {
+    tally.by_fact.has(:has(field.name)) and tally.by_fact.has(:holds(field.name, field.kind))
+  }
+
+  if schema.rules.get(element.place) is some(rule) { fitting_rule_allows(rule, tally, fields) }
+}
+
+proof fn fitting_rule_allows(rule: Rule, tally: Tally, fields: [Field]) {
+  require fits(rule, tally)
+  require every fact: Fact {
+    if shows(fields, fact) { tally.by_fact.has(fact) }
+  }
+
+  require every fact: Fact {
+    if tally.count(fact) == tally.total { shows(fields, fact) }
+  }
+
+  claim rule.allows(fields)
+
+  prove every field in fields {
+    tally.by_fact.has(:has(field.name)) and tally.by_fact.has(:holds(field.name, field.kind))
+  }
+
+  prove every name, slot in rule.slots {
+    (slot.may_repeat or not shows(fields, :repeats(name)))
+      and (not slot.is_required or shows(fields, :has(name)))
+  }
+
+  prove every i in 1..fields.size {
+    if is_ordered_pair(fields[i - 1].name, fields[i].name) {
+      tally.by_fact.has(:precedes(fields[i - 1].name, fields[i].name))
+    }
+  }
+}
