@@ -30,6 +30,41 @@ fn Tally.add_all(edit self, other: Tally) {
   for fact, count in other.by_fact { @by_fact.get_or_insert(fact, 0) += count }
 }
 
+// A Map remembers the order in which its keys arrived. This forgets it.
+pub fn Tally.sorted(self) -> Tally {
+  claim result == self
+
+  tally_of(@total, sorted_entries(@by_fact))
+}
+
+fn sorted_entries(by_fact: Map<Fact, Int>) -> List<MapEntry<Fact, Int>> {
+  by_fact.entry_list().sorted_by(entry => entry.key.sort_key())
+}
+
+fn tally_of(total: Int, entries: [MapEntry<Fact, Int>]) -> Tally {
+  Tally { total, by_fact: Map.of(entries, entry => (entry.key, entry.value)) }
+}
+
+pub proof fn equal_tallies_sort_alike(a: Tally, b: Tally) {
+  require a == b
+  claim identical(a.sorted(), b.sorted())
+
+  entries_sort_alike(a.by_fact, b.by_fact)
+}
+
+proof fn entries_sort_alike(a: Map<Fact, Int>, b: Map<Fact, Int>) {
+  require a == b
+  claim identical(sorted_entries(a), sorted_entries(b))
+
+  permutation_of_equal_maps(a, b)
+  spec left = sorted_entries(a)
+  spec right = sorted_entries(b)
+  permutation_distinct(right, b.entry_list(), entry => entry.key)
+  prove every i in 1..right.size { right[i - 1].key != right[i].key }
+  prove every i in 1..right.size { right[i - 1].key.sort_key() != right[i].key.sort_key() }
+  permutation_sorted(left, right, (x, y) => x.key.sort_key() < y.key.sort_key())
+}
+
 spec fn total_in(tallies: Map<Place, Tally>, place: Place) -> Int {
   if tallies.get(place) is some(tally) { tally.total } else { 0 }
 }
@@ -112,5 +147,40 @@ fn add_tallies(edit tallies: Map<Place, Tally>, more: Map<Place, Tally>) {
     }
 
     tallies.get_or_insert(next, Tally {}).add_all(addition)
+  }
+}
+
+pub proof fn order_leaves_no_trace(a: Counts, b: Counts, place: Place) {
+  require is_permutation(a.seen, b.seen)
+  claim a.tallies.get(place) == b.tallies.get(place)
+
+  permutation_filter(a.seen, b.seen, element => element.place == place)
+  prove total_in(a.tallies, place) == total_in(b.tallies, place)
+  prove every fact: Fact {
+    count_in(a.tallies, place, fact) == count_in(b.tallies, place, fact)
+  } by {
+    permutation_filter(
+      a.seen,
+      b.seen,
+      element => element.place == place and shows(element.fields, fact),
+    )
+  }
+
+  if a.tallies.get(place) is some(left) and b.tallies.get(place) is some(right) {
+    prove every fact: Fact { left.count(fact) == right.count(fact) } by {
+      prove count_in(a.tallies, place, fact) == count_in(b.tallies, place, fact)
+    }
+
+    same_counts_are_equal(left, right)
+  }
+}
+
+proof fn same_counts_are_equal(a: Tally, b: Tally) {
+  require a.is_positive(), b.is_positive(), a.total == b.total
+  require every fact: Fact { a.count(fact) == b.count(fact) }
+  claim a == b
+
+  prove every fact: Fact { a.by_fact.get(fact) == b.by_fact.get(fact) } by {
+    prove a.count(fact) == b.count(fact)
   }
 }

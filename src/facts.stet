@@ -40,3 +40,13 @@ pub fn facts_of(fields: [Field]) -> Set<Fact> {
 
   facts
 }
+
+// Different facts have different keys, so a set of them has only one sorted order.
+pub fn Fact.sort_key(self) -> (Int, Text, Text, Int) {
+  match self {
+    :has(name) => (0, name, "", 0)
+    :repeats(name) => (1, name, "", 0)
+    :holds(name, kind) => (2, name, "", Int(kind))
+    :precedes(first, second) => (3, first, second, 0)
+  }
+}

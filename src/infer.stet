@@ -1,5 +1,5 @@
 // Turns counts into a schema.
-import ./counts { Counts, Tally }
+import ./counts { Counts, Tally, equal_tallies_sort_alike, order_leaves_no_trace }
 import ./elements { Element, Field, Place }
 import ./facts { Fact, is_ordered_pair, shows }
 import ./kinds { Kind }
@@ -25,28 +25,20 @@ pub fn infer(counts: Counts) -> Schema {
     }
   }
 
-  // No field, repeat or kind is listed that no sample had.
+  // The fields, repeats and kinds that are listed are exactly those that some sample had.
   claim every place, rule in result.rules {
     every name, slot in rule.slots {
       ever(counts.seen, place, :has(name))
         and slot.may_repeat == ever(counts.seen, place, :repeats(name))
-        and every kind in slot.kinds { ever(counts.seen, place, :holds(name, kind)) }
+        and every kind: Kind {
+          slot.kinds.has(kind) == ever(counts.seen, place, :holds(name, kind))
+        }
     }
   }
 
-  var rules = Map<Place, Rule>()
-  for next, tally in counts.tallies {
-    invariant every place, rule in rules {
-      counts.tallies.get(place) is some(its) and fits(rule, its)
-    }
+  claim is_made_from(result.rules, counts.tallies)
 
-    invariant every place, its in counts.tallies {
-      _rest.has(place) or its.by_fact.is_empty() or rules.has(place)
-    }
-
-    if not tally.by_fact.is_empty() { rules[next] = rule_for(tally) }
-  }
-
+  rules = rules_for(counts.tallies)
   prove every place, tally in counts.tallies {
     every fact: Fact {
       tally.by_fact.has(fact) == ever(counts.seen, place, fact)
@@ -62,6 +54,61 @@ pub fn infer(counts: Counts) -> Schema {
   }
 
   schema
+}
+
+// However the same elements were ordered, each place gets the same rule, with its slots in the same
+// order.
+pub proof fn order_never_matters(a: Counts, b: Counts, place: Place) {
+  require is_permutation(a.seen, b.seen)
+  claim if infer(a) returns first {
+    if infer(b) returns second { identical(first.rules.get(place), second.rules.get(place)) }
+  }
+
+  order_leaves_no_trace(a, b, place)
+  if a.tallies.get(place) is some(left) and b.tallies.get(place) is some(right) {
+    equal_tallies_sort_alike(left, right)
+    prove left.by_fact.is_empty() == right.by_fact.is_empty()
+  }
+}
+
+// A place has a rule if it had any fields, and that rule depends only on its own sorted counts.
+spec fn is_made_from(rules: Map<Place, Rule>, tallies: Map<Place, Tally>) -> Bool {
+  (every place, tally in tallies { rules.has(place) == not tally.by_fact.is_empty() })
+    and every place, rule in rules {
+      tallies.get(place) is some(tally) and is_rule_for(rule, tally)
+    }
+}
+
+spec fn is_rule_for(rule: Rule, tally: Tally) -> Bool {
+  tally.sorted() returns _
+    and rule_for(tally.sorted()) returns _
+    and identical(rule, rule_for(tally.sorted()))
+}
+
+fn rules_for(tallies: Map<Place, Tally>) -> Map<Place, Rule> {
+  claim is_made_from(result, tallies)
+  claim every place, rule in result { fits(rule, tallies[place]) }
+
+  var rules = Map<Place, Rule>()
+  for next, tally in tallies {
+    invariant every place, its in tallies {
+      rules.has(place) == not (_rest.has(place) or its.by_fact.is_empty())
+    }
+
+    invariant every place, made in rules {
+      tallies.get(place) is some(its) and is_rule_for(made, its)
+    }
+
+    invariant every place, made in rules { fits(made, tallies[place]) }
+
+    if tally.by_fact.is_empty() { continue }
+    sorted = tally.sorted()
+    rule = rule_for(sorted)
+    proof fits_equal_tally(rule, sorted, tally)
+    rules[next] = rule
+  }
+
+  rules
 }
 
 fn rule_for(tally: Tally) -> Rule {
@@ -215,4 +262,11 @@ proof fn fitting_rule_allows(rule: Rule, tally: Tally, fields: [Field]) {
       tally.by_fact.has(:precedes(fields[i - 1].name, fields[i].name))
     }
   }
+}
+
+proof fn fits_equal_tally(rule: Rule, a: Tally, b: Tally) {
+  require a == b, fits(rule, a)
+  claim fits(rule, b)
+
+  prove every fact: Fact { a.by_fact.get(fact) == b.by_fact.get(fact) }
 }

@@ -29,3 +29,8 @@ test "the same name under another parent has its own rule" {
   expect check.findings(schema, swapped).map(finding => finding.problem)
     == [:missing("x"), :forbidden(:has("x"))]
 }
+
+test "children that were never seen together are listed by name, whichever came first" {
+  samples = each(["<r><a/></r>", "<r><b/></r>"], ["<r><b/></r>", "<r><a/></r>"])
+  expect learned(samples).rules[document_place.child("r")].slots.keys() == ["a", "b"]
+}
