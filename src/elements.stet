@@ -1,5 +1,5 @@
 // A document as the rest of the program sees it: a flat list of elements, each with its fields.
-import ./etree { Node, Xml }
+import ./etree { Node, Prefix, Xml }
 import ./kinds { Kind, kind_of }
 
 // Elements share a rule if they have the same name, and their parents do too.
@@ -29,17 +29,22 @@ pub data Element { place: Place, fields: List<Field> }
 data Position { parent: Size, ordinal: Int }
 
 // The elements are in document order, after the document itself, which has no position.
-pub type Document { pub readonly elements: List<Element>, positions: List<Position?> }
+pub type Document {
+  pub readonly elements: List<Element>,
+  pub readonly prefixes: List<Prefix>,
+  positions: List<Position?>,
+}
 
 pub fn Document.parse(contents: [u8]) -> Document {
+  tree = Xml.parse(contents)
   var document = Document {
     elements: [Element { place: document_place, fields: [] }],
+    prefixes: tree.prefixes,
     positions: [none],
   }
 
   var siblings = Map<(Size, Str), Int>()
-  nodes = Xml.parse(contents)
-  for node in nodes {
+  for node in tree.nodes {
     parent: Size = if node.parent is some(index) { index + 1 } else { 0 }
     edit ordinal = siblings.get_or_insert((parent, node.name[..]), 0)
     ordinal += 1

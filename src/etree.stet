@@ -7,9 +7,14 @@ pub data Attribute { name: Text, value: Text }
 // directly inside the element, whether before, between or after its children.
 pub data Node { parent: Size?, name: Text, attributes: List<Attribute>, text: Text }
 
+// A declaration such as xmlns:name="uri".
+pub data Prefix { name: Text, uri: Text }
+
+// The nodes are in document order. The list is flat, so that any depth is safe.
+pub data Tree { nodes: List<Node>, prefixes: List<Prefix> }
+
 pub data NotXml { reason: Text }
 
 pub port Xml {
-  // Returns the elements in document order. The list is flat, so that any depth is safe.
-  parse(contents: [u8]) readonly -> List<Node> fails NotXml
+  parse(contents: [u8]) readonly -> Tree fails NotXml
 }

@@ -1,7 +1,7 @@
-fn text_of(contents: [u8]) -> Text { Xml.parse(contents)[0].text }
+fn text_of(contents: [u8]) -> Text { Xml.parse(contents).nodes[0].text }
 
 test "elements come in document order, with their parents, attributes and own text" {
-  expect Xml.parse(`<a id="1">x<b><c/></b>y<!-- no --><d>&lt;<![CDATA[&]]></d>z</a>`) == [
+  expect Xml.parse(`<a id="1">x<b><c/></b>y<!-- no --><d>&lt;<![CDATA[&]]></d>z</a>`).nodes == [
     Node {
       parent: none,
       name: "a",
@@ -12,6 +12,13 @@ test "elements come in document order, with their parents, attributes and own te
     Node { parent: 1, name: "c", attributes: [], text: "" },
     Node { parent: 0, name: "d", attributes: [], text: "<&" },
   ]
+}
+
+test "names have their namespaces, and the prefixes are kept" {
+  tree = Xml.parse(`<a xmlns="urn:a" xmlns:p="urn:b" p:k="" k=""/>`)
+  expect tree.nodes[0].name == `{urn:a}a`
+  expect tree.nodes[0].attributes.map(attribute => attribute.name) == [`{urn:b}k`, "k"]
+  expect tree.prefixes == [Prefix { name: "p", uri: "urn:b" }]
 }
 
 test "the declared encoding is used" {

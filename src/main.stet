@@ -13,7 +13,7 @@ Options is cli.Cli { file as "FILE" }
 fn main() -> u8 {
   options = cli.read<Options>("xmlschema") catch e { return cli.report(e) }
   contents = io.read(options.file.path()) catch e { return io.report(2, "xmlschema: {e}") }
-  nodes = Xml.parse(contents) catch e { return io.report(1, "xmlschema: {e.reason}") }
-  Console.print(nodes.size.with_noun("element", "elements"))
+  tree = Xml.parse(contents) catch e { return io.report(1, "xmlschema: {e.reason}") }
+  Console.print(tree.nodes.size.with_noun("element", "elements"))
   0
 }
