@@ -2,5 +2,7 @@
 # Runs the built program, $PROGRAM, on real files. It starts in an empty folder.
 set -eu
 
-echo '<a><b/></a>' > a.xml
-test "$("$PROGRAM" a.xml)" = '2 elements'
+mkdir in
+echo '<a><b>1</b></a>' > in/a.xml
+test "$("$PROGRAM" learn in -o schema)" = 'Learned from 1 of 1 file.'
+grep -q '^  b  integer' schema
