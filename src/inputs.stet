@@ -1,7 +1,6 @@
 // Finds and loads the XML files that the command line names.
 import cli
 import io
-import printf
 import system
 import ./elements { Document }
 import ./etree { NotXml }
@@ -35,7 +34,6 @@ pub fn find(operands: [cli.File]) -> List<Input> {
 
   found.sort_by(input => input.name[..])
   found.dedup_by(input => input.name[..])
-  for edit input in found { input.name = printf.replace_control_chars(input.name) }
   found
 }
 

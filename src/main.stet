@@ -1,15 +1,23 @@
 // xmlschema learn SAMPLE... --out SCHEMA
+// xmlschema check SCHEMA FILE...
 //
-// Exits with 0 if all is well, 1 if some file was left out, and 2 if the job couldn't be done.
+// Exits with 0 if all is well, 1 if a file failed or was left out, and 2 if the job couldn't be
+// done.
 import cli
 import io
+import printf
 import system
+import ./check { findings }
 import ./inputs { Input }
+import ./messages { describe_finding, share_of_files }
+import ./reader { SchemaFile, read_schema }
 import ./survey { Survey }
 
-// Works out a schema from XML files. A folder stands for all the .xml files below it.
+// Works out a schema from XML files, and checks others against it. A folder stands for all the .xml
+// files below it.
 type Command =
-  | learn(samples: Files, Learn)  // write a schema that all of the samples pass
+  | learn(samples: Files, Learn)           // write a schema that all of the samples pass
+  | check(schema: cli.File, files: Files)  // list where the files break a schema
 
 type Files = List<cli.File> where it.size > 0
 
@@ -21,6 +29,9 @@ Command is cli.Cli
 Learn is cli.Cli { out as "-o --out SCHEMA" }
 
 type Refusal { message: Text }
+
+// The names of files and namespaces come from the supplier, and mustn't control the terminal.
+fn print_line(line: Str) { Console.print(printf.replace_control_chars(line)) }
 
 fn find_inputs(operands: [cli.File]) -> List<Input> {
   found = inputs.find(operands)
@@ -41,7 +52,7 @@ fn learn(operands: [cli.File], options: Learn) -> u8 {
   var survey = Survey()
   for sample in samples {
     document = sample.load() catch e {
-      Console.print("{sample.name}: left out, as it {e.reason}")
+      print_line("{sample.name}: left out, as it {e.reason}")
       continue
     }
 
@@ -55,13 +66,40 @@ fn learn(operands: [cli.File], options: Learn) -> u8 {
   learned = survey.learn()
   io.save_or_print(out, add => add(learned.text))
 
-  Console.print("Learned from {survey.file_count} of {samples.size.with_noun("file", "files")}.")
+  print_line("Learned from {share_of_files(survey.file_count, samples.size)}.")
   if survey.file_count == samples.size { 0 } else { 1 }
+}
+
+fn load_schema(file: cli.File) -> SchemaFile {
+  text = io.read_text(file.path())
+  read_schema(text) catch e {
+    fail Refusal { message: "{file.text()}: line {e.line_number}: {e.mistake.message}" }
+  }
+}
+
+fn problems_in(delivery: Input, saved: SchemaFile) -> List<Text> {
+  document = delivery.load() catch e { return [e.reason] }
+  findings(saved.schema, document).map(found => describe_finding(found, document, saved))
+}
+
+fn check(schema_file: cli.File, operands: [cli.File]) -> u8 {
+  saved = load_schema(schema_file)
+  deliveries = find_inputs(operands)
+  var passed = 0
+  for delivery in deliveries {
+    problems = problems_in(delivery, saved)
+    for problem in problems { print_line("{delivery.name}: {problem}") }
+    if problems.is_empty() { passed += 1 }
+  }
+
+  print_line("{share_of_files(passed, deliveries.size)} passed.")
+  if passed == deliveries.size { 0 } else { 1 }
 }
 
 fn run(command: Command) -> u8 {
   match command {
     :learn(samples, options) => learn(samples, options)
+    :check(schema_file, files) => check(schema_file, files)
   }
 }
 

@@ -77,3 +77,48 @@ test "a sample is never overwritten" with scenarios {
     expect read_file("in/a.xml") == first_order and read_file("sample") == first_order
   })
 }
+
+test "the samples pass their own schema" with scenarios {
+  with_samples(() => {
+    expect run_command("learn in -o schema").exit_code == 0
+    expect run_command("check schema in") == CommandResult { stdout: "2 of 2 files passed.\n" }
+  })
+}
+
+test "check says where and how each file breaks the schema" with scenarios {
+  with_samples(() => {
+    write_file("schema", order_schema)
+    write_file("new/1.xml", `<order><note/><item><qty>2</qty><qty>3</qty></item></order>`)
+    write_file(
+      "new/2.xml",
+      `<order id="2"><item><qty>1</qty></item><item x=""><qty>two</qty></item></order>`,
+    )
+    write_file("new/3.xml", `<order xmlns="urn:v2" id="3"><item/></order>`)
+    write_file("new/4\n.xml", "<order")
+    write_file("new/5.xml", first_order)
+    stdout = """
+      new/1.xml: /order: note is empty, not text
+      new/1.xml: /order: note comes before item
+      new/1.xml: /order: @id is missing
+      new/1.xml: /order/item: qty is repeated
+      new/2.xml: /order/item[2]: @x isn't expected
+      new/2.xml: /order/item[2]: qty is text "two", not integer
+      new/3.xml: /: \{urn:v2}order isn't expected
+      new/3.xml: /: order is missing
+      new/4\u{fffd}.xml: isn't XML: unclosed token: line 1, column 0
+      1 of 5 files passed.
+
+      """
+
+    expect run_command("check schema new") == CommandResult { exit_code: 1, stdout }
+  })
+}
+
+test "a schema that's missing or broken is refused" with scenarios {
+  with_samples(() => {
+    expect run_command("check schema in") == refusal("\"schema\": no such file or folder")
+    write_file("schema", "document\n  order\n  order\n")
+    expect run_command("check schema in")
+      == refusal("schema: line 3: this name is already in the block")
+  })
+}
