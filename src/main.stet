@@ -56,18 +56,18 @@ fn learn(operands: [cli.File], options: Learn) -> u8 {
       continue
     }
 
-    survey.add(document)
+    survey.add(sample.name, document)
   }
 
-  if survey.file_count == 0 {
+  if survey.files.is_empty() {
     fail Refusal { message: "none of the samples could be used" }
   }
 
   learned = survey.learn()
   io.save_or_print(out, add => add(learned.text))
 
-  print_line("Learned from {share_of_files(survey.file_count, samples.size)}.")
-  if survey.file_count == samples.size { 0 } else { 1 }
+  print_line("Learned from {share_of_files(survey.files.size, samples.size)}.")
+  if survey.files.size == samples.size { 0 } else { 1 }
 }
 
 fn load_schema(file: cli.File) -> SchemaFile {

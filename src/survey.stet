@@ -8,41 +8,48 @@ import ./kinds { Kind }
 import ./names { Namespaces }
 import ./reader { read_schema }
 import ./schema { Schema }
+import ./sightings { Sightings }
 import ./writer
 
 pub type Survey {
-  pub readonly file_count: Int,
+  pub readonly files: List<Text>,
   pub readonly counts: Counts,
   pub readonly examples: Examples,
+  pub readonly sightings: Map<Place, Sightings>,
   prefixes: Set<Prefix>,
 }
 
 pub fn Survey.new() -> Survey {
   claim result.counts.seen.is_empty()
 
-  Survey { file_count: 0, counts: Counts(), examples: Examples(), prefixes: Set() }
+  Survey { files: [], counts: Counts(), examples: Examples(), sightings: Map(), prefixes: Set() }
 }
 
-pub fn Survey.add(edit self, document: Document) {
+pub fn Survey.add(edit self, file_name: Str, document: Document) {
   claim @counts.seen == old @counts.seen + document.elements
 
-  @file_count += 1
-  @counts.add_all(Counts.of(document.elements))
+  in_file = Counts.of(document.elements)
+  @counts.add_all(in_file)
+  for place, tally in in_file.tallies {
+    @sightings.get_or_insert(place, Sightings()).add(@files.size, tally)
+  }
+
   for element in document.elements { @examples.add(element) }
   @prefixes.extend(document.prefixes)
+  @files.push(file_name)
 }
 
 pub data Learned { schema: Schema, namespaces: Namespaces, text: Text }
 
 pub fn Survey.learn(self) -> Learned {
-  require @file_count > 0
+  require @files.size > 0
   claim every element in @counts.seen { result.schema.allows(element) }
   claim read_schema(result.text).schema == result.schema
 
   schema = infer(@counts)
   namespaces = @namespaces(schema)
   body = writer.write(schema, namespaces, (place, name) => @comment(place, name))
-  text = "# Learned from {@file_count.with_noun("file", "files")}.\n{body}"
+  text = "# Learned from {@files.size.with_noun("file", "files")}.\n{body}"
 
   // `check` only sees the text, so a slip in writing or reading it mustn't get as far as a file.
   saved = read_schema(text) catch _ { panic("the schema's text can't be read back") }

@@ -3,7 +3,7 @@ import ./check
 
 fn text_from(samples: [Text]) -> Text {
   var survey = Survey()
-  for xml in samples { survey.add(Document.parse(xml)) }
+  for xml in samples { survey.add("sample", Document.parse(xml)) }
   survey.learn().text
 }
 
