@@ -84,7 +84,7 @@ fn usual_ranks(members: [Member], links: [Link]) -> Map<Text, Size> {
   positions(groups.flat_map(group => group.sorted_by(name => votes[name])))
 }
 
-fn positions(names: [Text]) -> Map<Text, Size> {
+pub fn positions(names: [Text]) -> Map<Text, Size> {
   var found = Map<Text, Size>()
   for position, name in names { found[name] = position }
   found

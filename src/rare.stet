@@ -6,6 +6,7 @@ import ./check { Problem }
 import ./elements { Place, document_place }
 import ./facts { Fact }
 import ./kinds { accepts }
+import ./order { Link, Member, arrange, positions }
 import ./schema { Rule, Schema }
 import ./sightings { Sightings }
 
@@ -28,6 +29,7 @@ pub fn rarities(schema: Schema, by_place: Map<Place, Sightings>, limit: Percent)
   for place in schema.rules.keys().sorted() {
     rule = schema.rules[place]
     found.append(rare_fields(place, rule, by_place[place], limit))
+    found.append(rare_orders(place, rule, by_place[place], limit))
   }
 
   found.sorted_by(rarity => rarity.files.size)
@@ -69,4 +71,58 @@ fn rare_fields(place: Place, rule: Rule, seen: Sightings, limit: Percent) -> Lis
   }
 
   found
+}
+
+// A rule only allows "any order" where samples disagreed, so the culprits are inside those groups.
+fn rare_orders(place: Place, rule: Rule, seen: Sightings, limit: Percent) -> List<Rarity> {
+  var by_step = Map<Int, List<Link>>()
+  for fact, files in seen.by_fact {
+    if fact is :precedes(first, second) and rule.slots[first].step == rule.slots[second].step {
+      by_step.get_or_insert(rule.slots[first].step, [])
+        .push(Link { first, second, count: files.size })
+    }
+  }
+
+  var found = List<Rarity>()
+  for step in by_step.keys().sorted() {
+    links = by_step[step].sorted_by(link => (link.first[..], link.second[..]))
+    for link in odd_links(links, seen, limit) {
+      fact = Fact.precedes(link.first, link.second)
+      out_of = seen.count_having_both(link.first, link.second)
+      found.push(Rarity { place, shape: :forbidden(fact), files: seen.showing(fact), out_of })
+    }
+  }
+
+  found
+}
+
+// Returns the rare links that go against a group's usual order, and that its common links don't
+// excuse. That order is worked out again by files, so that one huge file can't set it.
+fn odd_links(links: [Link], seen: Sightings, limit: Percent) -> List<Link> {
+  // A group is a cycle, so each of its members begins some link.
+  names = Set.of(links.map(link => link.first)).keys()
+  members = names.map(name => Member { name, count: seen.showing(:has(name)).size })
+  common = links.filter(
+    link => not is_rare(link.count, seen.count_having_both(link.first, link.second), limit)
+  )
+  usual = positions(arrange(members, links).keys())
+  steps = arrange(members, common)
+  common_set = Set.of(common)
+  odd = links.filter(
+    link => not common_set.has(link)
+      and usual[link.first] > usual[link.second]
+      and steps[link.first] != steps[link.second]
+  )
+
+  // If many children come in no order at all, every link is rare, and no file is to blame.
+  if count_files(odd, seen) * 2 >= count_files(links, seen) { [] } else { odd }
+}
+
+fn count_files(links: [Link], seen: Sightings) -> Int {
+  var files = Set<Size>()
+  for link in links {
+    files.extend(seen.showing(:precedes(link.first, link.second)))
+  }
+
+  files.size
 }

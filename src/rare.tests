@@ -1,3 +1,4 @@
+import random
 import ./elements { Document }
 import ./survey { Survey }
 
@@ -66,4 +67,39 @@ test "exactly the files that a plain search finds are listed" (pile: Pile) {
   found = found_in(samples, 40).filter(rarity => rarity.place.name == "i")
   expect Set.of(found.map(rarity => (rarity.shape, rarity.files, rarity.out_of)))
     == Set.of(expected)
+}
+
+// Each letter is a child.
+fn children(letters: Str) -> Text {
+  "<r>{letters.char_list().map(letter => "<{letter}/>").join("")}</r>"
+}
+
+fn before(first: Str, second: Str) -> Problem { :forbidden(:precedes(first, second)) }
+
+test "a child that's out of place is blamed, and its new neighbors aren't" {
+  expect shapes(children("zxyw"), children("zyxw")) == [before("x", "y")]
+  expect shapes(children("yxwz"), children("zyxw")) == [before("w", "z")]
+  expect shapes(children("wzyx"), children("zyxw")) == [before("w", "z")]
+}
+
+test "one huge file doesn't set the usual order" {
+  odd = "<all>{children("ba").repeat(100)}</all>"
+  expect shapes(odd, "<all>{children("ab").repeat(2)}</all>") == [before("b", "a")]
+}
+
+test "a mistake is found beside children that really come in either order" {
+  samples =
+    [children("abyz")] + List.filled(10, children("zaby")) + List.filled(10, children("zbay"))
+  expect found_in(samples).map(rarity => (rarity.shape, rarity.files)) == [(before("y", "z"), [0])]
+}
+
+test "children that come in no order at all aren't blamed" {
+  letters = "abcdefghijklmnopqrstuvwxyzABCDEFGHIJKLMN".first_bytes(each(5, 15, 22, 40))
+  var rng = random.new(1), shuffled = letters.char_list(), samples = List<Text>()
+  for _ in 0..100 {
+    rng.shuffle(edit shuffled)
+    samples.push(children(shuffled.map(letter => "{letter}").join("")))
+  }
+
+  expect found_in(samples) == []
 }

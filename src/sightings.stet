@@ -42,3 +42,14 @@ pub fn Sightings.lacking(self, name: Str) -> List<Size> {
 
 // The size of `lacking`, without the time that it takes to list.
 pub fn Sightings.count_lacking(self, name: Str) -> Int { @files.size - @never_lacking(name).size }
+
+pub fn Sightings.count_having_both(self, first: Str, second: Str) -> Int {
+  others = @showing(:has(second))
+  var count = 0, at = 0
+  for file in @showing(:has(first)) {
+    while at < others.size and others[at] < file { at += 1 }
+    if others.get(at) == file { count += 1 }
+  }
+
+  count
+}
