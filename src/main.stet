@@ -1,4 +1,4 @@
-// xmlschema learn SAMPLE... --out SCHEMA
+// xmlschema learn SAMPLE... --out SCHEMA [--rare PERCENT]
 // xmlschema check SCHEMA FILE...
 //
 // Exits with 0 if all is well, 1 if a file failed or was left out, and 2 if the job couldn't be
@@ -9,7 +9,8 @@ import printf
 import system
 import ./check { findings }
 import ./inputs { Input }
-import ./messages { describe_finding, share_of_files }
+import ./messages { describe_finding, rare_report, share_of_files }
+import ./rare { Percent }
 import ./reader { SchemaFile, read_schema }
 import ./survey { Survey }
 
@@ -22,11 +23,12 @@ type Command =
 type Files = List<cli.File> where it.size > 0
 
 data Learn {
-  out: cli.File,  // where to save the schema
+  out: cli.File,      // where to save the schema
+  rare: Percent = 5,  // list the shapes that at most this percentage of the files have
 }
 
 Command is cli.Cli
-Learn is cli.Cli { out as "-o --out SCHEMA" }
+Learn is cli.Cli { out as "-o --out SCHEMA", rare as "--rare PERCENT" }
 
 type Refusal { message: Text }
 
@@ -67,6 +69,7 @@ fn learn(operands: [cli.File], options: Learn) -> u8 {
   io.save_or_print(out, add => add(learned.text))
 
   print_line("Learned from {share_of_files(survey.files.size, samples.size)}.")
+  for line in rare_report(survey, learned, options.rare) { print_line(line) }
   if survey.files.size == samples.size { 0 } else { 1 }
 }
 

@@ -22,6 +22,8 @@ const order_schema = """
 
   """
 
+const too_few = "That's too few for any shape to be rare, since one file is more than 5%.\n"
+
 fn with_samples(scene: fn()) {
   scenarios.run(
     main,
@@ -39,7 +41,7 @@ test "learn finds the samples, however they're named and ordered" with scenarios
   operands = each("in", "in/ in/a.xml", "in/a.xml in/more", "in/more/b.XML in/a.xml")
   with_samples(() => {
     expect run_command("learn {operands} -o schema")
-      == CommandResult { stdout: "Learned from 2 of 2 files.\n" }
+      == CommandResult { stdout: "Learned from 2 of 2 files.\n{too_few}" }
     expect read_file("schema") == order_schema
   })
 }
@@ -50,7 +52,7 @@ test "a sample that isn't XML is named, and left out" with scenarios {
     expect run_command("learn in -o schema") == CommandResult {
       exit_code: 1,
       stdout: "in/cut.xml: left out, as it isn't XML: no element found: line 1, column 15\n"
-        + "Learned from 2 of 3 files.\n",
+        + "Learned from 2 of 3 files.\n{too_few}",
     }
 
     expect read_file("schema") == order_schema
@@ -120,5 +122,51 @@ test "a schema that's missing or broken is refused" with scenarios {
     write_file("schema", "document\n  order\n  order\n")
     expect run_command("check schema in")
       == refusal("schema: line 3: this name is already in the block")
+  })
+}
+
+test "rare shapes are listed with their files, and still pass" with scenarios {
+  with_samples(() => {
+    for n in 10..46 {
+      write_file("pile/{n}.xml", "<r><id>{n}</id><qty>1</qty></r>")
+    }
+
+    expect run_command("learn pile -o schema").stdout
+      == "Learned from 36 of 36 files.\nNo shape is rare.\n"
+
+    write_file("pile/0.xml", "<r>")
+    write_file("pile/1.xml", "<r><id>1</id><qty>n/a</qty></r>")
+    write_file("pile/2.xml", "<r><qty>n/a</qty><id>2</id></r>")
+    write_file("pile/3.xml", "<r><id/><id>3</id><qty>1</qty></r>")
+    write_file("pile/4.xml", "<r><id>4</id><qyt>1</qyt></r>")
+    expect run_command("learn pile -o schema").stdout == """
+      pile/0.xml: left out, as it isn't XML: no element found: line 1, column 3
+      Learned from 40 of 41 files.
+      The schema allows these rare shapes, but they may be mistakes:
+
+      /r: id is repeated (1 of 40 files)
+        pile/3.xml
+
+      /r: id is empty (1 of 40 files)
+        pile/3.xml
+
+      /r: qty is missing (1 of 40 files)
+        pile/4.xml
+
+      /r: qyt appears (1 of 40 files)
+        pile/4.xml
+
+      /r: qty comes before id (1 of 39 files)
+        pile/2.xml
+
+      """
+
+    expect run_command("check schema pile").stdout.ends_with("40 of 41 files passed.\n")
+
+    // Two of the 39 files that have a qty is just over 5%.
+    expect run_command("learn pile -o schema --rare 6").stdout
+      .ends_with("/r: qty is text, e.g. \"n/a\" (2 of 39 files)\n  pile/1.xml\n  pile/2.xml\n")
+    expect run_command("learn pile -o schema --rare 0").stdout.ends_with("40 of 41 files.\n")
+    expect run_command("learn pile -o schema --rare 50").exit_code == 2
   })
 }

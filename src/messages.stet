@@ -2,8 +2,11 @@
 import ./check { Finding }
 import ./elements { Document }
 import ./examples { excerpt }
+import ./names { Namespaces }
+import ./rare { Percent, Rarity, is_rare, rarities }
 import ./reader { SchemaFile }
-import ./writer { kind_list }
+import ./survey { Learned, Survey }
+import ./writer { heading, kind_list }
 
 pub fn share_of_files(part: Int, whole: Int) -> Text {
   "{part.with_commas()} of {whole.with_commas()} {if whole == 1 { "file" } else { "files" }}"
@@ -28,4 +31,42 @@ pub fn describe_finding(finding: Finding, document: Document, saved: SchemaFile)
   }
 
   "{document.path(finding.element, name => names.spell(name))}: {what}"
+}
+
+// Returns the lines of the report on rare shapes.
+pub fn rare_report(survey: Survey, learned: Learned, limit: Percent) -> List<Text> {
+  if limit == 0 { return [] }
+  if not is_rare(1, survey.files.size, limit) {
+    return ["That's too few for any shape to be rare, since one file is more than {limit}%."]
+  }
+
+  found = rarities(learned.schema, survey.sightings, limit)
+  if found.is_empty() { return ["No shape is rare."] }
+
+  var lines: List<Text> = ["The schema allows these rare shapes, but they may be mistakes:"]
+  for rarity in found {
+    what = describe_rarity(rarity, survey, learned.namespaces)
+    lines.push("")
+    lines.push("{what} ({share_of_files(rarity.files.size, rarity.out_of)})")
+    for file in rarity.files { lines.push("  {survey.files[file]}") }
+  }
+
+  lines
+}
+
+fn describe_rarity(rarity: Rarity, survey: Survey, names: Namespaces) -> Text {
+  what = match rarity.shape {
+    :missing(name) => "{names.spell(name)} is missing"
+    :forbidden(:has(name)) => "{names.spell(name)} appears"
+    :forbidden(:repeats(name)) => "{names.spell(name)} is repeated"
+    :forbidden(:precedes(first, second)) =>
+      "{names.spell(first)} comes before {names.spell(second)}"
+    :forbidden(:holds(name, :empty)) => "{names.spell(name)} is empty"
+    :forbidden(:holds(name, kind)) => {
+      values = survey.examples.quoted(rarity.place, name, [kind])
+      "{names.spell(name)} is {kind.name}, e.g. {values.join(", ")}"
+    }
+  }
+
+  "{heading(rarity.place, names)}: {what}"
 }

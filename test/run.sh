@@ -4,6 +4,6 @@ set -eu
 
 mkdir in
 echo '<a><b>1</b></a>' > in/a.xml
-test "$("$PROGRAM" learn in -o schema)" = 'Learned from 1 of 1 file.'
+test "$("$PROGRAM" learn in -o schema --rare 0)" = 'Learned from 1 of 1 file.'
 grep -q '^  b  integer' schema
 test "$("$PROGRAM" check schema in)" = '1 of 1 file passed.'
