@@ -37,6 +37,13 @@ pub fn find(operands: [cli.File]) -> List<Input> {
   found
 }
 
+// A link that can't be followed isn't anywhere, and `load` will report it.
+pub fn Input.is_at(self, path: Path) -> Bool {
+  io.is_same_file(@path, path) catch io.Error { reason: :denied | :invalid | :not_folder, .. } {
+    false
+  }
+}
+
 pub fn Input.load(self) -> Document {
   contents = io.read(@path) catch e { fail Unusable { reason: "can't be read: {e.reason}" } }
   Document.parse(contents) catch NotXml(e) { fail Unusable { reason: "isn't XML: {e.reason}" } }

@@ -7,3 +7,16 @@ echo '<a><b>1</b></a>' > in/a.xml
 test "$("$PROGRAM" learn in -o schema --rare 0)" = 'Learned from 1 of 1 file.'
 grep -q '^  b  integer' schema
 test "$("$PROGRAM" check schema in)" = '1 of 1 file passed.'
+
+# What can't be read is reported, and doesn't stop the rest.
+echo '<a><secret/></a>' > outside.xml
+ln -s ../outside.xml in/away.xml
+ln -s nowhere in/dangling.xml
+ln -s loop.xml in/loop.xml
+mkfifo in/pipe.xml
+code=0
+"$PROGRAM" learn in -o schema --rare 0 > report || code=$?
+cat report
+test "$code" = 1
+test "$(grep -c "left out, as it can't be read" report)" = 4
+grep -q 'Learned from 1 of 5 files.' report
