@@ -1,7 +1,7 @@
 // Keeps a few example values of each kind for each field.
-import fnv
 import json
 import printf
+import xxh
 import ./elements { Element, Place }
 import ./kinds { Kind }
 
@@ -24,7 +24,7 @@ pub fn Examples.add(edit self, element: Element) {
   for field in element.fields {
     if field.kind == :empty { continue }
     text = shortened(field.value)
-    example = Example { hash: fnv.hash_64(text), text }
+    example = Example { hash: xxh.xxh64(text), text }
     edit kept = by_field.get_or_insert((field.name, field.kind), [])
     at = kept.partition_point(other => other < example)
     if at < examples_per_kind and kept.get(at) != example {
