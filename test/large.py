@@ -1,0 +1,77 @@
+#!/usr/bin/env python3
+"""Runs the built program, $PROGRAM, on thousands of files and on a few extreme ones."""
+import os
+import random
+import subprocess
+from pathlib import Path
+
+
+def run(*arguments, exit_code=0):
+    done = subprocess.run([os.environ["PROGRAM"], *arguments], capture_output=True, text=True)
+    assert done.returncode == exit_code, (arguments, done.returncode, done.stdout[:999], done.stderr)
+    return done.stdout
+
+
+def save(folder, documents):
+    Path(folder).mkdir()
+    for number, document in enumerate(documents):
+        Path(f"{folder}/{number:04}.xml").write_text(document)
+
+
+def order(rng, number):
+    def sometimes(xml):
+        return xml if rng.random() < 0.4 else ""
+
+    items = "".join(
+        f'<item sku="K-{rng.randrange(9999)}"><qty>{rng.randint(1, 50)}</qty>'
+        f'<price currency="EUR">{rng.randrange(99999) / 100:.2f}</price>'
+        f"{sometimes('<gift>true</gift>')}</item>"
+        for _ in range(rng.randint(1, 40))
+    )
+    return (
+        f'<order id="{number}"><placed>2026-03-{rng.randint(10, 28)}</placed>'
+        f"<customer><name>Shop {rng.randrange(300)}</name>{sometimes('<vat>DE1</vat>')}</customer>"
+        f"{items}{sometimes('<note>Ring twice</note>')}</order>"
+    )
+
+
+def test_thousands_of_files():
+    rng = random.Random(1)
+    orders = [order(rng, number) for number in range(5000)]
+    save("clean", orders)
+    orders[7] = orders[7].replace("<qty>", "<qty>about ", 1)
+    orders[1234] = orders[1234].replace(' currency="EUR"', "", 1)
+    orders[4999] = orders[4999].replace("</customer>", "<name>Again</name></customer>")
+    save("pile", orders)
+    rng.shuffle(orders)
+    save("shuffled", orders)
+
+    culprits = {"pile/0007.xml", "pile/1234.xml", "pile/4999.xml"}
+    report = run("learn", "pile", "-o", "pile.schema")
+    assert {line.strip() for line in report.splitlines() if line.startswith("  ")} == culprits
+    assert run("check", "pile.schema", "pile") == "5,000 of 5,000 files passed.\n"
+
+    run("learn", "shuffled", "-o", "shuffled.schema")
+    assert Path("shuffled.schema").read_bytes() == Path("pile.schema").read_bytes()
+
+    assert run("learn", "clean", "-o", "clean.schema").endswith("No shape is rare.\n")
+    failures = run("check", "clean.schema", "pile", exit_code=1).splitlines()[:-1]
+    assert {line.split(":")[0] for line in failures} == culprits
+
+
+def test_extreme_files():
+    names = [f"<k{number}/>" for number in range(20_000)]
+    piles = {
+        "deep": ["<a>" * 200_000 + "</a>" * 200_000],
+        "long": ["<r>" + "<a>1</a>" * 200_000 + "</r>"],
+        "wide": [f"<r>{''.join(names)}</r>", f"<r>{''.join(reversed(names))}</r>"],
+        "blob": [f"<r a='{'x' * 10_000_000}'/>"],
+    }
+    for folder, documents in piles.items():
+        save(folder, documents)
+        run("learn", folder, "-o", f"{folder}.schema")
+        run("check", f"{folder}.schema", folder)
+
+
+test_thousands_of_files()
+test_extreme_files()
