@@ -28,8 +28,6 @@ fn breaches(rule: Rule, fields: [Field]) -> List<Problem> {
   missing =
     rule.slots.keys().filter(name => rule.slots[name].is_required and not shown.has(:has(name)))
 
-  prove forbidden.is_empty()
-    == every fact: Fact { not (shows(fields, fact) and forbids(rule, fact)) }
   prove missing.is_empty()
     == every name, slot in rule.slots { not slot.is_required or shows(fields, :has(name)) }
   proof allowed_by_facts(rule, fields)

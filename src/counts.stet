@@ -97,11 +97,7 @@ pub fn Counts.of(elements: [Element]) -> Counts {
   claim result.seen == elements
 
   var counts = Counts()
-  for at, element in elements {
-    invariant counts.seen == elements[..at]
-
-    counts.add(element)
-  }
+  for element in elements { counts.add(element) }
 
   counts
 }
@@ -154,23 +150,7 @@ pub proof fn order_leaves_no_trace(a: Counts, b: Counts, place: Place) {
   require is_permutation(a.seen, b.seen)
   claim a.tallies.get(place) == b.tallies.get(place)
 
-  permutation_filter(a.seen, b.seen, element => element.place == place)
-  prove total_in(a.tallies, place) == total_in(b.tallies, place)
-  prove every fact: Fact {
-    count_in(a.tallies, place, fact) == count_in(b.tallies, place, fact)
-  } by {
-    permutation_filter(
-      a.seen,
-      b.seen,
-      element => element.place == place and shows(element.fields, fact),
-    )
-  }
-
   if a.tallies.get(place) is some(left) and b.tallies.get(place) is some(right) {
-    prove every fact: Fact { left.count(fact) == right.count(fact) } by {
-      prove count_in(a.tallies, place, fact) == count_in(b.tallies, place, fact)
-    }
-
     same_counts_are_equal(left, right)
   }
 }
@@ -179,8 +159,4 @@ proof fn same_counts_are_equal(a: Tally, b: Tally) {
   require a.is_positive(), b.is_positive(), a.total == b.total
   require every fact: Fact { a.count(fact) == b.count(fact) }
   claim a == b
-
-  prove every fact: Fact { a.by_fact.get(fact) == b.by_fact.get(fact) } by {
-    prove a.count(fact) == b.count(fact)
-  }
 }

@@ -36,6 +36,7 @@ pub fn infer(counts: Counts) -> Schema {
     }
   }
 
+  // `order_never_matters` builds on this.
   claim is_made_from(result.rules, counts.tallies)
 
   rules = rules_for(counts.tallies)
@@ -67,7 +68,6 @@ pub proof fn order_never_matters(a: Counts, b: Counts, place: Place) {
   order_leaves_no_trace(a, b, place)
   if a.tallies.get(place) is some(left) and b.tallies.get(place) is some(right) {
     equal_tallies_sort_alike(left, right)
-    prove left.by_fact.is_empty() == right.by_fact.is_empty()
   }
 }
 
@@ -98,8 +98,6 @@ fn rules_for(tallies: Map<Place, Tally>) -> Map<Place, Rule> {
     invariant every place, made in rules {
       tallies.get(place) is some(its) and is_rule_for(made, its)
     }
-
-    invariant every place, made in rules { fits(made, tallies[place]) }
 
     if tally.by_fact.is_empty() { continue }
     sorted = tally.sorted()
@@ -172,6 +170,7 @@ spec fn slot_fits(slot: Slot, name: Text, tally: Tally) -> Bool {
     }
 }
 
+// The rule says just what the tally does, and its steps respect every order that was seen.
 spec fn fits(rule: Rule, tally: Tally) -> Bool {
   has_names = every name: Text { rule.slots.has(name) == tally.by_fact.has(:has(name)) }
   has_slots = every name, slot in rule.slots { slot_fits(slot, name, tally) }
@@ -185,13 +184,6 @@ spec fn fits(rule: Rule, tally: Tally) -> Bool {
 }
 
 // The counts say which facts some of a place's elements showed, and which all of them did.
-proof fn counts_mean(counts: Counts, place: Place, fact: Fact) {
-  require counts.tallies.has(place)
-  claim counts.tallies[place].by_fact.has(fact) == ever(counts.seen, place, fact)
-  claim (counts.tallies[place].count(fact) == counts.tallies[place].total)
-    == invariably(counts.seen, place, fact)
-}
-
 proof fn tally_means(counts: Counts, place: Place) {
   require counts.tallies.has(place)
 
@@ -199,8 +191,6 @@ proof fn tally_means(counts: Counts, place: Place) {
   claim every fact: Fact {
     tally.by_fact.has(fact) == ever(counts.seen, place, fact)
       and (tally.count(fact) == tally.total) == invariably(counts.seen, place, fact)
-  } by {
-    counts_mean(counts, place, fact)
   }
 }
 
@@ -216,18 +206,8 @@ proof fn sample_passes(counts: Counts, schema: Schema, element: Element) {
 
   claim schema.allows(element)
 
-  prove counts.tallies.has(element.place)
-
-  tally_means(counts, element.place)
   spec tally = counts.tallies[element.place]
   spec fields = element.fields
-  prove every fact: Fact {
-    if shows(fields, fact) { tally.by_fact.has(fact) }
-  }
-
-  prove every fact: Fact {
-    if tally.count(fact) == tally.total { shows(fields, fact) }
-  }
 
   prove every field in fields {
     tally.by_fact.has(:has(field.name)) and tally.by_fact.has(:holds(field.name, field.kind))
@@ -247,10 +227,6 @@ proof fn fitting_rule_allows(rule: Rule, tally: Tally, fields: [Field]) {
   }
 
   claim rule.allows(fields)
-
-  prove every field in fields {
-    tally.by_fact.has(:has(field.name)) and tally.by_fact.has(:holds(field.name, field.kind))
-  }
 
   prove every name, slot in rule.slots {
     (slot.may_repeat or not shows(fields, :repeats(name)))

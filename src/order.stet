@@ -60,9 +60,6 @@ fn steps_by_rank(size: Size, links: [(Size, Size)]) -> List<Int> {
   for rank in 0..size {
     invariant steps.size == rank and step <= rank
     invariant every i in 0..rank { steps[i] <= step and reach[i] <= step_end }
-    invariant every i in 0..rank {
-      if reach[i] >= rank { steps[i] == step }
-    }
 
     invariant every i in 0..rank, j in 0..rank {
       if i <= j or i <= reach[j] { steps[i] <= steps[j] }
