@@ -16,3 +16,31 @@
 4. A delivery passes only if it keeps to all that the schema says.
 5. A rare shape is listed with exactly the files that have it.
 6. No sample is overwritten, and none that can't be read is left out without my being told.
+
+## Other rules
+- A sample that can't be read or isn't well-formed is named and left out, and the schema is still
+  saved. If no sample is usable, or an operand doesn't exist, the old schema stays.
+- A schema can't be saved under a name that ends in .xml, since `learn -o *.xml` would otherwise
+  overwrite the first sample.
+- In a folder, .xml matches in any case, and other files are ignored. Links to folders aren't
+  followed, and a link to a file outside the folder counts as unreadable.
+- A file that's named twice in the same way counts once.
+- Whitespace around a value, comments, processing instructions and the order of attributes are
+  ignored. All the text directly inside an element, between its children too, is one value.
+- A boolean is `true` or `false`. An integer may have a sign and leading zeros. A decimal has a point
+  or an exponent. Dates and times are ISO 8601, with an optional zone, and a datetime may have a
+  space for its T. Anything else, such as `9,50` or `31/12/2026`, is text.
+- Children whose order no sample settles get a fixed one, by name, and `check` enforces it.
+- Children that alternate, as in a b a b, are in an `any order` group, which is written in the order
+  that's most usual.
+- Names are compared by namespace and not by prefix. The commonest root's namespace is the default.
+- Examples are real values from the samples, cut to 30 bytes, so a schema is as confidential as they
+  are.
+- A rare shape is a child, attribute or root that appears, one that's missing or repeated, a kind of
+  value, or a child that's out of its usual order. Those with the fewest files are listed first, and
+  they don't change the exit code. `--rare 0` lists none.
+- Rarity counts files and not elements, out of those that have the parent, the field or both
+  children. So at 5% it takes 20 such files for anything to be rare.
+- A kind isn't listed as rare if it would pass as a usual one, as an integer does among decimals.
+  Nor is an order, among children that have no usual one.
+- `check` reports an unexpected element once, and nothing inside it.
