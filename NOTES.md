@@ -22,8 +22,9 @@
   saved. If no sample is usable, or an operand doesn't exist, the old schema stays.
 - A schema can't be saved under a name that ends in .xml, since `learn -o *.xml` would otherwise
   overwrite the first sample.
-- In a folder, .xml matches in any case, and other files are ignored. Links to folders aren't
-  followed, and a link to a file outside the folder counts as unreadable.
+- In a folder, .xml matches in any case, and other files are ignored. A link that leads out of the
+  folder isn't followed, and counts as one unreadable file whatever it's called, since there may be
+  samples behind it. To have it followed, name it on the command line too.
 - A file that's named twice in the same way counts once.
 - Whitespace around a value, comments, processing instructions and the order of attributes are
   ignored. All the text directly inside an element, between its children too, is one value.

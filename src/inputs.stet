@@ -1,20 +1,23 @@
 // Finds and loads the XML files that the command line names.
 import cli
+import file_details
 import io
 import system
 import ./elements { Document }
 import ./etree { NotXml }
 
 // `name` is how the file is shown in reports.
-pub type Input { pub readonly name: Text, pub readonly path: Path }
+pub type Input { pub readonly name: Text, pub readonly path: Path, leads_out: Bool = false }
 
 pub data Unusable { reason: Text }
 
 pub fn has_xml_name(name: Str) -> Bool { name.lower_ascii().ends_with(".xml") }
 
 // A file counts whatever it's called, and a folder stands for the .xml files anywhere below it.
-// The result is sorted by name, and has no name twice.
+// A link that leads out of the folder counts too, whatever it's called, since there may be samples
+// behind it. The result is sorted by name, and has no name twice.
 pub fn find(operands: [cli.File]) -> List<Input> {
+  named = Set.of(operands.map(operand => name_of(operand)))
   var found = List<Input>()
   for operand in operands {
     path = operand.path()
@@ -24,17 +27,28 @@ pub fn find(operands: [cli.File]) -> List<Input> {
       continue
     }
 
-    folder = operand.text().trim_suffix("/")
+    folder = name_of(operand)
     for entry in io.walk(path, _ => true) {
-      if entry.stat.kind != :folder and has_xml_name(entry.name) {
-        found.push(Input { name: "{folder}/{entry.name}", path: entry.path })
+      name = "{folder}/{entry.name}"
+      if named.has(name) { continue }
+      leads_out = entry.stat.kind == :link and leaves_folder(path, entry.name)
+      if leads_out or (entry.stat.kind != :folder and has_xml_name(entry.name)) {
+        found.push(Input { name, path: entry.path, leads_out })
       }
     }
   }
 
-  found.sort_by(input => input.name[..])
+  // A link may leave one operand and stay inside another. It's read, whichever came first.
+  found.sort_by(input => (input.name[..], input.leads_out))
   found.dedup_by(input => input.name[..])
   found
+}
+
+fn name_of(operand: cli.File) -> Text { operand.text().trim_suffix("/") }
+
+fn leaves_folder(folder: Path, link: Str) -> Bool {
+  _ = file_details.resolve_inside(folder, link, :follow) catch e { return e.reason is :denied }
+  false
 }
 
 // A link that can't be followed isn't anywhere, and `load` will report it.
@@ -45,6 +59,10 @@ pub fn Input.is_at(self, path: Path) -> Bool {
 }
 
 pub fn Input.load(self) -> Document {
+  if @leads_out {
+    fail Unusable { reason: "can't be read: the link leads out of the folder" }
+  }
+
   contents = io.read(@path) catch e { fail Unusable { reason: "can't be read: {e.reason}" } }
   Document.parse(contents) catch NotXml(e) { fail Unusable { reason: "isn't XML: {e.reason}" } }
 }
