@@ -51,11 +51,19 @@ fn leaves_folder(folder: Path, link: Str) -> Bool {
   false
 }
 
-// A link that can't be followed isn't anywhere, and `load` will report it.
-pub fn Input.is_at(self, path: Path) -> Bool {
+// Where a link leads is hidden once it leaves its folder, so then any XML file may be behind it. A
+// link that's broken isn't anywhere.
+pub fn Input.may_be_at(self, path: Path) -> Bool {
+  if @leads_out { return begins_like_xml(path) }
   io.is_same_file(@path, path) catch io.Error { reason: :denied | :invalid | :not_folder, .. } {
     false
   }
+}
+
+// Whether the first visible ASCII character is a <, which also suits UTF-16 and a file that's cut
+// short. No schema begins that way.
+fn begins_like_xml(path: Path) -> Bool {
+  io.stat(path)?.kind == :file and io.read(path).first_where(byte => byte is '!'..='~') == '<'
 }
 
 pub fn Input.load(self) -> Document {

@@ -46,7 +46,7 @@ fn learn(operands: [cli.File], options: Learn) -> u8 {
   out = options.out.path()
 
   // The name is tested too, since `learn -o *.xml` makes the first sample the output.
-  if inputs.has_xml_name(options.out.text()) or samples.any(sample => sample.is_at(out)) {
+  if inputs.has_xml_name(options.out.text()) or samples.any(sample => sample.may_be_at(out)) {
     fail Refusal { message: "the schema can't be saved over a sample, or as a .xml file" }
   }
 
