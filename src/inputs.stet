@@ -51,9 +51,18 @@ fn leaves_folder(folder: Path, link: Str) -> Bool {
   false
 }
 
+// Whether saving to `path` could replace one of these files.
+pub fn any_may_be_at(inputs: [Input], path: Path) -> Bool {
+  claim if succeeds and not result {
+    every input in inputs { Input.may_be_at(input, path) returned false }
+  }
+
+  inputs.any(input => input.may_be_at(path))
+}
+
 // Where a link leads is hidden once it leaves its folder, so then any XML file may be behind it. A
 // link that's broken isn't anywhere.
-pub fn Input.may_be_at(self, path: Path) -> Bool {
+fn Input.may_be_at(self, path: Path) -> Bool {
   if @leads_out { return begins_like_xml(path) }
   io.is_same_file(@path, path) catch io.Error { reason: :denied | :invalid | :not_folder, .. } {
     false

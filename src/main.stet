@@ -32,6 +32,16 @@ Learn is cli.Cli { out as "-o --out SCHEMA", rare as "--rare PERCENT" }
 
 type Refusal { message: Text }
 
+// The only file that's ever written is one that was compared with all the samples that were found.
+claim never uses files except [files.read, io.save_or_print]
+
+claim before io.save_or_print(out, _) {
+  last find_inputs returned samples
+    and last inputs.any_may_be_at(compared, path) returned false
+    and compared == samples
+    and out == path
+}
+
 // The names of files and namespaces come from the supplier, and mustn't control the terminal.
 fn print_line(line: Str) { Console.print(printf.replace_control_chars(line)) }
 
@@ -42,16 +52,25 @@ fn find_inputs(operands: [cli.File]) -> List<Input> {
 }
 
 fn learn(operands: [cli.File], options: Learn) -> u8 {
+  // It only exits with 0 if no sample was left out.
+  claim if succeeds and result == 0 {
+    Input.load never failed
+      and any find_inputs returned found { Survey.add.calls.size == found.size }
+  }
+
   samples = find_inputs(operands)
   out = options.out.path()
 
   // The name is tested too, since `learn -o *.xml` makes the first sample the output.
-  if inputs.has_xml_name(options.out.text()) or samples.any(sample => sample.may_be_at(out)) {
+  if inputs.has_xml_name(options.out.text()) or inputs.any_may_be_at(samples, out) {
     fail Refusal { message: "the schema can't be saved over a sample, or as a .xml file" }
   }
 
   var survey = Survey()
-  for sample in samples {
+  for at, sample in samples {
+    invariant Survey.add.calls.size == survey.files.size <= at
+    invariant survey.files.size < at or Input.load never failed
+
     document = sample.load() catch e {
       print_line("{sample.name}: left out, as it {e.reason}")
       continue
@@ -80,11 +99,25 @@ fn load_schema(file: cli.File) -> SchemaFile {
 }
 
 fn problems_in(delivery: Input, saved: SchemaFile) -> List<Text> {
+  // A file has no problems exactly if it could be loaded, and all of it keeps to the schema.
+  claim result.is_empty()
+    == any Input.load(input) returned loaded {
+      input == delivery and every element in loaded.elements { saved.schema.allows(element) }
+    }
+
   document = delivery.load() catch e { return [e.reason] }
   findings(saved.schema, document).map(found => describe_finding(found, document, saved))
 }
 
 fn check(schema_file: cli.File, operands: [cli.File]) -> u8 {
+  claim never uses files except [files.read]
+
+  // It looks at every file, and exits with 0 exactly if none has a problem.
+  claim if succeeds {
+    (any find_inputs returned found { problems_in.calls.size == found.size })
+      and (result == 0) == every problems_in returned listed { listed.is_empty() }
+  }
+
   saved = load_schema(schema_file)
   deliveries = find_inputs(operands)
   var passed = 0

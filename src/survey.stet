@@ -20,12 +20,13 @@ pub type Survey {
 }
 
 pub fn Survey.new() -> Survey {
-  claim result.counts.seen.is_empty()
+  claim result.files.is_empty() and result.counts.seen.is_empty()
 
   Survey { files: [], counts: Counts(), examples: Examples(), sightings: Map(), prefixes: Set() }
 }
 
 pub fn Survey.add(edit self, file_name: Str, document: Document) {
+  claim @files == old @files + [file_name]
   claim @counts.seen == old @counts.seen + document.elements
 
   in_file = Counts.of(document.elements)
