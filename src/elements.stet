@@ -1,5 +1,5 @@
 // A document as the rest of the program sees it: a flat list of elements, each with its fields.
-import ./etree { Node, Prefix, Xml }
+import ./etree { Attribute, Node, Prefix, Tree, Xml }
 import ./kinds { Kind, kind_of }
 
 // Elements share a rule if they have the same name, and their parents do too.
@@ -16,6 +16,8 @@ pub fn Place.child(self, name: Str) -> Place { Place { parent: @name, name } }
 pub data Field { name: Text, value: Text, kind: Kind }
 
 pub fn Field.new(name: Str, raw_value: Str) -> Field {
+  claim is_field(result, name.bytes, raw_value)
+
   value = raw_value.trim()
   Field { name, value, kind: kind_of(value) }
 }
@@ -36,7 +38,61 @@ pub type Document {
 }
 
 pub fn Document.parse(contents: [u8]) -> Document {
-  tree = Xml.parse(contents)
+  claim if succeeds {
+    any Xml.parse(given) returned tree {
+      given == contents and mirrors(result.elements, tree.nodes)
+    }
+  }
+
+  Document.of(Xml.parse(contents))
+}
+
+// There's an element for the document and for each node, with the right place and fields.
+pub spec fn mirrors(elements: [Element], nodes: [Node]) -> Bool {
+  elements.size == nodes.size + 1 and every index, element in elements {
+    is_placed(element.place, nodes, index)
+      and has_fields(element.fields, attributes_of(nodes, index), children_of(nodes, index))
+  }
+}
+
+// In these, `index` is an element's, which is one more than its node's.
+spec fn is_placed(place: Place, nodes: [Node], index: Int) -> Bool {
+  node = nodes.get(index - 1) else return place == document_place
+  place.name == node.name and match node.parent {
+    some(parent) => parent < index - 1 and place.parent == nodes[parent].name
+    none => place.parent == ""
+  }
+}
+
+spec fn attributes_of(nodes: [Node], index: Int) -> [Attribute] {
+  if nodes.get(index - 1) is some(node) { node.attributes } else { [] }
+}
+
+spec fn children_of(nodes: [Node], index: Int) -> [Node] {
+  nodes.filter(node => if node.parent is some(parent) { parent == index - 1 } else { index == 0 })
+}
+
+spec fn has_fields(fields: [Field], attributes: [Attribute], children: [Node]) -> Bool {
+  fields.size == attributes.size + children.size
+    and (every at, attribute in attributes {
+      is_field(fields[at], "@".bytes + attribute.name.bytes, attribute.value)
+    })
+    and every at, child in children {
+      is_field(fields[attributes.size + at], child.name.bytes, child.text)
+    }
+}
+
+spec fn is_field(field: Field, name: [u8], raw_value: Str) -> Bool {
+  opaque
+  field.name.bytes == name
+    and field.value == raw_value.trim()
+    and kind_of(field.value) returns _
+    and field.kind == kind_of(field.value)
+}
+
+fn Document.of(tree: Tree) -> Document {
+  claim mirrors(result.elements, tree.nodes) and result.prefixes == tree.prefixes
+
   var document = Document {
     elements: [Element { place: document_place, fields: [] }],
     prefixes: tree.prefixes,
@@ -44,17 +100,24 @@ pub fn Document.parse(contents: [u8]) -> Document {
   }
 
   var siblings = Map<(Size, Str), Int>()
-  for node in tree.nodes {
+  for at, node in tree.nodes {
+    invariant mirrors(document.elements, tree.nodes[..at])
+
     parent: Size = if node.parent is some(index) { index + 1 } else { 0 }
     edit ordinal = siblings.get_or_insert((parent, node.name[..]), 0)
     ordinal += 1
+    spec earlier = document.elements
     document.add(node, Position { parent, ordinal })
+    proof still_mirrors(earlier, document.elements, tree.nodes[..at], node, parent)
+    prove tree.nodes[..at + 1] == tree.nodes[..at] + [node]
   }
 
   document
 }
 
 fn Document.add(edit self, node: Node, position: Position) {
+  claim is_added(old @elements, @elements, node, position.parent)
+
   edit parent = @elements[position.parent]
   parent.fields.push(Field(node.name, node.text))
   place = parent.place.child(node.name)
@@ -62,6 +125,42 @@ fn Document.add(edit self, node: Node, position: Position) {
   fields = node.attributes.map(attribute => Field("@{attribute.name}", attribute.value))
   @elements.push(Element { place, fields })
   @positions.push(position)
+}
+
+spec fn is_added(was: [Element], now: [Element], node: Node, parent: Int) -> Bool {
+  0 <= parent < was.size
+    and now.size == was.size + 1
+    and (every index, element in was { index == parent or now[index] == element })
+    and now[parent].place == was[parent].place
+    and now[parent].fields.last() is some(field)
+    and now[parent].fields == was[parent].fields + [field]
+    and is_field(field, node.name.bytes, node.text)
+    and now[was.size].place == Place { parent: was[parent].place.name, name: node.name }
+    and has_fields(now[was.size].fields, node.attributes, [])
+}
+
+proof fn still_mirrors(was: [Element], now: [Element], nodes: [Node], node: Node, parent: Int) {
+  require mirrors(was, nodes), is_added(was, now, node, parent)
+  require parent == if node.parent is some(index) { index + 1 } else { 0 }
+  claim mirrors(now, nodes + [node])
+
+  spec all = nodes + [node]
+  prove every at, earlier in nodes {
+    is_placed(was[at + 1].place, nodes, at + 1) and earlier.parent != nodes.size
+  }
+
+  prove children_of(nodes, was.size).is_empty()
+  prove every index in 0..now.size {
+    children_of(all, index) == children_of(nodes, index) + if index == parent { [node] } else { [] }
+  }
+
+  prove every index, element in now { is_placed(element.place, all, index) }
+  prove every index, element in now {
+    has_fields(element.fields, attributes_of(all, index), children_of(all, index))
+  } by {
+    cases index == parent
+    cases index == was.size
+  }
 }
 
 pub fn Document.parent_of(self, index: Size) -> Size? { @positions[index]?.parent }
