@@ -16,8 +16,20 @@ claim every kind: Kind { accepts(kind, kind) }
 // A value that has gone missing only passes where the schema says that it may.
 claim every kind: Kind { accepts(kind, :empty) == (kind == :empty) }
 
+// Only two kinds take in others, and nothing else passes as a kind that it isn't.
+claim every listed: Kind, found: Kind {
+  if listed != found {
+    accepts(listed, found)
+      == ((listed == :decimal and found == :integer) or (listed == :text and found != :empty))
+  }
+}
+
 // Returns the narrowest kind of a value that has no whitespace around it.
 pub fn kind_of(value: Str) -> Kind {
+  claim (result == :empty) == value.is_empty()
+  claim (result == :boolean) == (value == "true" or value == "false")
+  claim (result == :integer) == spells_integer(value.bytes)
+
   if value.is_empty() { return :empty }
   if value == "true" or value == "false" { return :boolean }
   if is_integer(value) { return :integer }
@@ -26,6 +38,11 @@ pub fn kind_of(value: Str) -> Kind {
   if is_time(value) { return :time }
   if is_datetime(value) { return :datetime }
   :text
+}
+
+spec fn spells_integer(bytes: [u8]) -> Bool {
+  bytes.last() is some('0'..='9')
+    and every at, byte in bytes { byte is '0'..='9' or (at == 0 and byte is '+' | '-') }
 }
 
 fn is_digits(text: Str) -> Bool {

@@ -25,6 +25,22 @@ test kind_of {
   "2024-02-29T09:30:00+01:00"       => :datetime
   "2024-02-29 09:30:00"             => :datetime
   "2024-02-29T"                     => :text
+  "1e+3"                            => :decimal
+  "1e2.5"                           => :text
+  "e5"                              => :text
+  "1 000"                           => :text
+  "2024-02-29Z"                     => :date
+  "2024-13-01"                      => :text
+  "2024-2-9"                        => :text
+  "2024-02-29+25:00"                => :text
+  "31/12/2026"                      => :text
+  "09:30-05:00"                     => :time
+  "09:60"                           => :text
+  "09:30ZZ"                         => :text
+  "09:30Z+01:00"                    => :text
+  "2023-02-29T09:30"                => :text
+  "2024-02-29T25:00"                => :text
+  "2024-02-29ZT09:30"               => :text
   "日本語"                          => :text
 }
 

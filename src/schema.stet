@@ -6,7 +6,15 @@ import ./kinds { Kind, accepts }
 // those that share a step may come in any order.
 pub data Slot { is_required: Bool, may_repeat: Bool, kinds: List<Kind>, step: Int }
 
-pub fn Slot.takes(self, found: Kind) -> Bool { @kinds.any(listed => accepts(listed, found)) }
+pub fn Slot.takes(self, found: Kind) -> Bool {
+  // The checker and `allows` both call this, so it has a claim of its own.
+  claim result
+    == (@kinds.has(found)
+      or (found == :integer and @kinds.has(:decimal))
+      or (found != :empty and @kinds.has(:text)))
+
+  @kinds.any(listed => accepts(listed, found))
+}
 
 // The slots are in the order in which they're written.
 pub data Rule { slots: Map<Text, Slot> = Map() }
@@ -40,4 +48,14 @@ pub spec fn Schema.allows(self, element: Element) -> Bool {
   } else {
     element.fields.is_empty()
   }
+}
+
+// `allows` only compares neighbors. Since attributes come first, that puts any two children in
+// order, however far apart they are.
+pub proof fn children_keep_their_order(rule: Rule, fields: [Field], earlier: Size, later: Size) {
+  require rule.allows(fields), earlier <= later < fields.size
+  require every at in earlier..fields.size { not is_attribute(fields[at].name) }
+  claim rule.slots[fields[earlier].name].step <= rule.slots[fields[later].name].step
+
+  if earlier < later { children_keep_their_order(rule, fields, earlier, later - 1) }
 }
