@@ -1,7 +1,7 @@
 // Counts how many elements at each place show each fact. A schema is inferred from nothing else, so
 // samples needn't stay in memory, and their order leaves no trace in the numbers.
 import ./elements { Element, Place }
-import ./facts { Fact, facts_of, shows }
+import ./facts { Fact, ever, facts_of, invariably, shows }
 
 // The counts for one place. `total` is how many elements were there.
 pub data Tally { total: Int = 0, by_fact: Map<Fact, Int> = Map() }
@@ -159,4 +159,15 @@ proof fn same_counts_are_equal(a: Tally, b: Tally) {
   require a.is_positive(), b.is_positive(), a.total == b.total
   require every fact: Fact { a.count(fact) == b.count(fact) }
   claim a == b
+}
+
+// The counts say which facts some of a place's elements showed, and which all of them did.
+pub proof fn tally_means(counts: Counts, place: Place) {
+  require counts.tallies.has(place)
+
+  spec tally = counts.tallies[place]
+  claim every fact: Fact {
+    tally.by_fact.has(fact) == ever(counts.seen, place, fact)
+      and (tally.count(fact) == tally.total) == invariably(counts.seen, place, fact)
+  }
 }

@@ -1,6 +1,6 @@
 // What can be said about one element's fields. Learning counts these facts, and checking asks
 // whether a rule permits each of them.
-import ./elements { Field, is_attribute }
+import ./elements { Element, Field, Place, is_attribute }
 import ./kinds { Kind }
 
 pub type Fact =
@@ -22,6 +22,14 @@ pub spec fn shows(fields: [Field], fact: Fact) -> Bool {
     :precedes(first, second) => is_ordered_pair(first, second)
       and any i in 1..fields.size { fields[i - 1].name == first and fields[i].name == second }
   }
+}
+
+pub spec fn ever(seen: [Element], place: Place, fact: Fact) -> Bool {
+  any element in seen { element.place == place and shows(element.fields, fact) }
+}
+
+pub spec fn invariably(seen: [Element], place: Place, fact: Fact) -> Bool {
+  every element in seen { element.place != place or shows(element.fields, fact) }
 }
 
 pub fn facts_of(fields: [Field]) -> Set<Fact> {

@@ -1,18 +1,10 @@
 // Turns counts into a schema.
-import ./counts { Counts, Tally, equal_tallies_sort_alike, order_leaves_no_trace }
+import ./counts { Counts, Tally, equal_tallies_sort_alike, order_leaves_no_trace, tally_means }
 import ./elements { Element, Field, Place }
-import ./facts { Fact, is_ordered_pair, shows }
+import ./facts { Fact, ever, invariably, is_ordered_pair, shows }
 import ./kinds { Kind }
 import ./order { Link, Member }
 import ./schema { Rule, Schema, Slot }
-
-spec fn ever(seen: [Element], place: Place, fact: Fact) -> Bool {
-  any element in seen { element.place == place and shows(element.fields, fact) }
-}
-
-spec fn invariably(seen: [Element], place: Place, fact: Fact) -> Bool {
-  every element in seen { element.place != place or shows(element.fields, fact) }
-}
 
 pub fn infer(counts: Counts) -> Schema {
   // Every sample passes.
@@ -181,17 +173,6 @@ spec fn fits(rule: Rule, tally: Tally) -> Bool {
   }
 
   has_names and has_slots and has_order
-}
-
-// The counts say which facts some of a place's elements showed, and which all of them did.
-proof fn tally_means(counts: Counts, place: Place) {
-  require counts.tallies.has(place)
-
-  spec tally = counts.tallies[place]
-  claim every fact: Fact {
-    tally.by_fact.has(fact) == ever(counts.seen, place, fact)
-      and (tally.count(fact) == tally.total) == invariably(counts.seen, place, fact)
-  }
 }
 
 proof fn sample_passes(counts: Counts, schema: Schema, element: Element) {

@@ -1,7 +1,8 @@
 // Remembers which files showed each fact. Files are numbered as they're added, so every list of
 // them is in ascending order.
-import ./counts { Tally }
-import ./facts { Fact }
+import ./counts { Counts, Tally, tally_means }
+import ./elements { Document, Element, Place }
+import ./facts { Fact, ever, invariably }
 
 // The files that have an element at one place. `throughout` has, for each field, the files in which
 // every such element had it.
@@ -11,14 +12,132 @@ pub type Sightings {
   throughout: Map<Text, List<Size>>,
 }
 
-pub fn Sightings.new() -> Sightings { Sightings { files: [], by_fact: Map(), throughout: Map() } }
+// The numbers of the samples whose elements pass a test, each once and in order.
+spec fn files_where(samples: [Document], passes: fn([Element]) -> Bool) -> [Int] {
+  range_list(0, samples.size).filter(file => passes(samples[file].elements))
+}
+
+spec fn has_place(elements: [Element], place: Place) -> Bool {
+  any element in elements { element.place == place }
+}
+
+pub spec fn files_at(samples: [Document], place: Place) -> [Int] {
+  opaque
+  files_where(samples, elements => has_place(elements, place))
+}
+
+pub spec fn files_showing(samples: [Document], place: Place, fact: Fact) -> [Int] {
+  opaque
+  files_where(samples, elements => ever(elements, place, fact))
+}
+
+pub spec fn files_lacking(samples: [Document], place: Place, name: Text) -> [Int] {
+  opaque
+  files_where(samples, elements => not invariably(elements, place, :has(name)))
+}
+
+spec fn files_never_lacking(samples: [Document], place: Place, name: Text) -> [Int] {
+  opaque
+  files_where(
+    samples,
+    elements => has_place(elements, place) and invariably(elements, place, :has(name)),
+  )
+}
+
+// Each list is what a search of the samples would find.
+pub spec fn Sightings.describes(self, samples: [Document], place: Place) -> Bool {
+  @files == files_at(samples, place)
+    and (every fact: Fact { @showing(fact) == files_showing(samples, place, fact) })
+    and every name: Text {
+      @never_lacking(name) == files_never_lacking(samples, place, name)
+    }
+}
+
+pub spec fn describe_all(by_place: Map<Place, Sightings>, samples: [Document]) -> Bool {
+  every place: Place {
+    if by_place.get(place) is some(seen) {
+      seen.describes(samples, place)
+    } else {
+      files_at(samples, place).is_empty()
+    }
+  }
+}
+
+// Notes the last of `samples`, whose number is `file` and whose counts are `in_file`.
+pub fn add_file(
+  edit by_place: Map<Place, Sightings>,
+  file: Size,
+  in_file: Counts,
+  samples: ProofOnly<List<Document>>,
+) {
+  proved require samples.size == file + 1 and samples[file].elements == in_file.seen
+  proved require describe_all(by_place, samples[..file])
+  claim describe_all(by_place, samples)
+
+  for next, tally in in_file.tallies {
+    invariant every place: Place {
+      if in_file.tallies.has(place) and not _rest.has(place) {
+        by_place.get(place) is some(done) and done.describes(samples, place)
+      } else {
+        identical(by_place.get(place), (old by_place).get(place))
+      }
+    }
+
+    proof nothing_at(samples[..file], next)
+    edit seen =
+      by_place.get_or_insert(next, Sightings { files: [], by_fact: Map(), throughout: Map() })
+    prove seen.describes(samples[..file], next)
+    seen.add(file, tally)
+    proof one_more(samples, file, next)
+    proof tally_means(in_file, next)
+    prove has_place(in_file.seen, next)
+    prove seen.describes(samples, next)
+  }
+
+  prove every place: Place {
+    if not in_file.tallies.has(place) {
+      if by_place.get(place) is some(seen) {
+        seen.describes(samples, place)
+      } else {
+        files_at(samples, place).is_empty()
+      }
+    }
+  } by {
+    prove not has_place(in_file.seen, place)
+    one_more(samples, file, place)
+  }
+}
 
 // `tally` counts just this file's elements.
-pub fn Sightings.add(edit self, file: Size, tally: Tally) {
+fn Sightings.add(edit self, file: Size, tally: Tally) {
   require @files.last() is not some(last) or last < file
+  claim @files == old @files + [file]
+  claim every shown: Fact {
+    @showing(shown) == (old self).showing(shown) + only_if(tally.by_fact.has(shown), file)
+  }
+
+  claim every field: Text {
+    @never_lacking(field)
+      == (old self).never_lacking(field)
+        + only_if(tally.by_fact.get(:has(field)) == tally.total, file)
+  }
 
   @files.push(file)
   for fact, count in tally.by_fact {
+    invariant every shown: Fact {
+      @showing(shown)
+        == (old self).showing(shown)
+          + only_if(tally.by_fact.has(shown) and not _rest.has(shown), file)
+    }
+
+    invariant every field: Text {
+      @never_lacking(field)
+        == (old self).never_lacking(field) + only_if(
+          tally.by_fact.get(:has(field)) == tally.total and not _rest.has(:has(field)),
+          file,
+        )
+    }
+
     @by_fact.get_or_insert(fact, []).push(file)
     if fact is :has(name) and count == tally.total {
       @throughout.get_or_insert(name, []).push(file)
@@ -52,4 +171,56 @@ pub fn Sightings.count_having_both(self, first: Str, second: Str) -> Int {
   }
 
   count
+}
+
+proof fn nothing_at(samples: [Document], place: Place) {
+  claim if files_at(samples, place).is_empty() {
+    (every fact: Fact { files_showing(samples, place, fact).is_empty() })
+      and every name: Text { files_never_lacking(samples, place, name).is_empty() }
+  }
+}
+
+spec fn only_if(is_wanted: Bool, file: Int) -> [Int] {
+  if is_wanted { [file] } else { [] }
+}
+
+proof fn one_more(samples: [Document], file: Int, place: Place) {
+  require file >= 0, samples.size == file + 1
+
+  spec earlier = samples[..file]
+  spec added = samples[file].elements
+  claim files_at(samples, place)
+    == files_at(earlier, place) + only_if(has_place(added, place), file)
+  claim every fact: Fact {
+    files_showing(samples, place, fact)
+      == files_showing(earlier, place, fact) + only_if(ever(added, place, fact), file)
+  } by {
+    last_is_added(samples, file, elements => ever(elements, place, fact))
+  }
+
+  claim every name: Text {
+    files_never_lacking(samples, place, name)
+      == files_never_lacking(earlier, place, name)
+        + only_if(has_place(added, place) and invariably(added, place, :has(name)), file)
+  } by {
+    last_is_added(
+      samples,
+      file,
+      elements => has_place(elements, place) and invariably(elements, place, :has(name)),
+    )
+  }
+
+  last_is_added(samples, file, elements => has_place(elements, place))
+}
+
+proof fn last_is_added(samples: [Document], file: Int, passes: fn([Element]) -> Bool) {
+  require file >= 0, samples.size == file + 1
+  claim files_where(samples, passes)
+    == files_where(samples[..file], passes) + only_if(passes(samples[file].elements), file)
+
+  filter_same(
+    range_list(0, file),
+    at => passes(samples[at].elements),
+    at => passes(samples[..file][at].elements),
+  )
 }

@@ -8,16 +8,20 @@ import ./kinds { Kind }
 import ./names { Namespaces }
 import ./reader { read_schema }
 import ./schema { Schema }
-import ./sightings { Sightings }
+import ./sightings { Sightings, describe_all }
 import ./writer
 
+// `samples` has the document that each of `files` names.
 pub type Survey {
   pub readonly files: List<Text>,
   pub readonly counts: Counts,
   pub readonly examples: Examples,
   pub readonly sightings: Map<Place, Sightings>,
   prefixes: Set<Prefix>,
+  pub readonly samples: ProofOnly<List<Document>> = proof_only([]),
 }
+  claim @files.size == @samples.size
+  claim describe_all(@sightings, @samples)
 
 pub fn Survey.new() -> Survey {
   claim result.files.is_empty() and result.counts.seen.is_empty()
@@ -26,15 +30,14 @@ pub fn Survey.new() -> Survey {
 }
 
 pub fn Survey.add(edit self, file_name: Str, document: Document) {
-  claim @files == old @files + [file_name]
+  claim @files == old @files + [file_name] and @samples == old @samples + [document]
   claim @counts.seen == old @counts.seen + document.elements
 
   in_file = Counts.of(document.elements)
   @counts.add_all(in_file)
-  for place, tally in in_file.tallies {
-    @sightings.get_or_insert(place, Sightings()).add(@files.size, tally)
-  }
-
+  @samples = proof_only(@samples + [document])
+  prove identical(@samples[..@files.size], old @samples)
+  sightings.add_file(edit @sightings, @files.size, in_file, @samples)
   for element in document.elements { @examples.add(element) }
   @prefixes.extend(document.prefixes)
   @files.push(file_name)
