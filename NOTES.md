@@ -34,7 +34,7 @@
   space for its T. Anything else, such as `9,50` or `31/12/2026`, is text.
 - Children whose order no sample settles get a fixed one, by name, and `check` enforces it.
 - Children that alternate, as in a b a b, are in an `any order` group, which is written in the order
-  that's most usual.
+  that seems most usual. A rare child between two others can sway that.
 - Names are compared by namespace and not by prefix. The commonest root's namespace is the default.
 - Examples are real values from the samples, cut to 30 bytes, so a schema is as confidential as they
   are.
@@ -45,4 +45,6 @@
   children. So at 5% it takes 20 such files for anything to be rare.
 - A kind isn't listed as rare if it would pass as a usual one, as an integer does among decimals.
   Nor is an order, among children that have no usual one.
+- "b comes before a" means directly before. So where a b is usual, a file with b x a is listed for x
+  and not for its order. A rare few such files don't stop one with b a from being listed.
 - `check` reports an unexpected element once, and nothing inside it.

@@ -101,12 +101,20 @@ fn rare_orders(place: Place, rule: Rule, seen: Sightings, limit: Percent) -> Lis
 fn odd_links(links: [Link], seen: Sightings, limit: Percent) -> List<Link> {
   // A group is a cycle, so each of its members begins some link.
   names = Set.of(links.map(link => link.first)).keys()
-  members = names.map(name => Member { name, count: seen.showing(:has(name)).size })
+  in_group = count_files(links, seen)
+
+  // A rare child's links may be in every file that has it, so they're weighed against all of the
+  // group's files. Otherwise one b x a would outvote any number of a b.
+  members = names.map(name => {
+    having = seen.showing(:has(name)).size
+    Member { name, count: if is_rare(having, in_group, limit) { in_group } else { having } }
+  })
+
   common = links.filter(
     link => not is_rare(link.count, seen.count_having_both(link.first, link.second), limit)
   )
   usual = positions(arrange(members, links).keys())
-  steps = arrange(members, common)
+  steps = arrange(members, without_strays(common, in_group, seen, limit))
   common_set = Set.of(common)
   odd = links.filter(
     link => not common_set.has(link)
@@ -115,7 +123,15 @@ fn odd_links(links: [Link], seen: Sightings, limit: Percent) -> List<Link> {
   )
 
   // If many children come in no order at all, every link is rare, and no file is to blame.
-  if count_files(odd, seen) * 2 >= count_files(links, seen) { [] } else { odd }
+  if count_files(odd, seen) * 2 >= in_group { [] } else { odd }
+}
+
+// A link counts as common if too few files have both of its children for it to be rare. While such
+// links come from only a rare few files in all, they don't excuse other files' mistakes.
+fn without_strays(common: [Link], in_group: Int, seen: Sightings, limit: Percent) -> List<Link> {
+  strays = common.filter(link => is_rare(link.count, in_group, limit))
+  if not is_rare(count_files(strays, seen), in_group, limit) { return common }
+  common.filter(link => not is_rare(link.count, in_group, limit))
 }
 
 fn count_files(links: [Link], seen: Sightings) -> Int {

@@ -249,11 +249,27 @@ test "the same files are blamed in whatever order they're read" (seed: u64, limi
   expect found == found_in(samples, limit)
 }
 
-// The orders that are held against the first of 40 files, when the others are `usual`.
+// The rare orders among 40 files, which are the `odd` ones and then copies of `usual`.
 fn orders(odd: [Text], usual: Str) -> Map<Problem, List<Size>> {
   samples = odd.map(letters => children(letters)) + List.filled(40 - odd.size, children(usual))
   found = found_in(samples).filter(rarity => rarity.shape is :forbidden(:precedes(_, _)))
   Map.of(found, rarity => (rarity.shape, rarity.files))
+}
+
+test "a stray child in one file doesn't hide the wrong order in another" {
+  expect orders(["ba", "bxa"], "ab").entry_list()
+    == [MapEntry { key: before("b", "a"), value: [0] }]
+}
+
+test "a stray child doesn't get a step along the usual order blamed" {
+  expect orders(["cxa", "aca"], "abc").keys() == [before("c", "a")]
+}
+
+test "a rare child can be out of its own usual order" {
+  samples = ["abx"] + List.filled(19, "axb") + List.filled(380, "ab")
+  found = found_in(samples.map(letters => children(letters)))
+  expect found.map(rarity => rarity.shape) == [before("b", "x"), :forbidden(:has("x"))]
+  expect found[0].files == [0]
 }
 
 test "two odd files are blamed for just their steps against the usual order" (seed: u64) {
@@ -265,9 +281,12 @@ test "two odd files are blamed for just their steps against the usual order" (se
   var odd = List<Text>(), expected = Map<Problem, List<Size>>()
   for file in 0..2 {
     ranks = List.filled_by(rng.below(7), _ => rng.below(usual.size))
-    odd.push(ranks.map(rank => usual[rank]).join(""))
+    var letters = ranks.map(rank => usual[rank])
+    stray_at = rng.below(10)
+    if stray_at <= ranks.size { letters.insert(stray_at, "x") }
+    odd.push(letters.join(""))
     for at in 1..ranks.size {
-      if ranks[at - 1] > ranks[at] {
+      if ranks[at - 1] > ranks[at] and at != stray_at {
         expected.get_or_insert(before(usual[ranks[at - 1]], usual[ranks[at]]), []).push_unique(file)
       }
     }
