@@ -40,7 +40,7 @@ pub fn rare_report(survey: Survey, learned: Learned, limit: Percent) -> List<Tex
     return ["That's too few for any shape to be rare, since one file is more than {limit}%."]
   }
 
-  found = rarities(learned.schema, survey.sightings, limit)
+  found = rarities(learned.schema, survey, limit)
   if found.is_empty() { return ["No shape is rare."] }
 
   var lines: List<Text> = ["The schema allows these rare shapes, but they may be mistakes:"]

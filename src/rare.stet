@@ -3,12 +3,13 @@
 // It counts files and not elements. A discount on one item in a hundred is no mistake if most files
 // have one, and listing those files would help nobody.
 import ./check { Problem }
-import ./elements { Place, document_place }
+import ./elements { Document, Place, document_place }
 import ./facts { Fact }
-import ./kinds { accepts }
+import ./kinds { Kind, accepts }
 import ./order { Link, Member, arrange, positions }
 import ./schema { Rule, Schema }
-import ./sightings { Sightings }
+import ./sightings { Sightings, files_at, files_lacking, files_showing }
+import ./survey { Survey }
 
 // Half the files or more can't be the exception.
 pub type Percent = Int where 0 <= it < 50
@@ -23,60 +24,200 @@ pub fn is_rare(count: Int, out_of: Int, limit: Percent) -> Bool {
 // `out_of` is how many files could have had it.
 pub data Rarity { place: Place, shape: Problem, files: List<Size>, out_of: Int }
 
-// The shapes with the fewest files come first.
-pub fn rarities(schema: Schema, by_place: Map<Place, Sightings>, limit: Percent) -> List<Rarity> {
-  var found = List<Rarity>()
-  for place in schema.rules.keys().sorted() {
-    rule = schema.rules[place]
-    found.append(rare_fields(place, rule, by_place[place], limit))
-    found.append(rare_orders(place, rule, by_place[place], limit))
+spec fn files_having(samples: [Document], place: Place, shape: Problem) -> [Int] {
+  match shape {
+    :missing(name) => files_lacking(samples, place, name)
+    :forbidden(fact) => files_showing(samples, place, fact)
   }
-
-  found.sorted_by(rarity => rarity.files.size)
 }
 
-fn rare_fields(place: Place, rule: Rule, seen: Sightings, limit: Percent) -> List<Rarity> {
+// How many files could have had a shape.
+spec fn chances(samples: [Document], place: Place, shape: Problem) -> Int {
+  match shape {
+    :missing(_) | :forbidden(:has(_)) => files_at(samples, place).size
+    :forbidden(:repeats(name)) | :forbidden(:holds(name, _)) =>
+      files_showing(samples, place, :has(name)).size
+    :forbidden(:precedes(first, second)) => files_showing(samples, place, :has(first))
+      .count(file => files_showing(samples, place, :has(second)).has(file))
+  }
+}
+
+spec fn is_rare_in(samples: [Document], place: Place, shape: Problem, limit: Int) -> Bool {
+  0 < files_having(samples, place, shape).size * 100 <= chances(samples, place, shape) * limit
+}
+
+spec fn Rarity.is_true_of(self, samples: [Document], limit: Int) -> Bool {
+  @files == files_having(samples, @place, @shape)
+    and @out_of == chances(samples, @place, @shape)
+    and is_rare_in(samples, @place, @shape, limit)
+}
+
+spec fn lists(found: [Rarity], place: Place, shape: Problem) -> Bool {
+  any rarity in found { rarity.place == place and rarity.shape == shape }
+}
+
+// Each rare shape of this field is listed, apart from a missing root, and a kind that would pass as
+// a usual one.
+spec fn covers(
+  found: [Rarity],
+  samples: [Document],
+  place: Place,
+  name: Text,
+  kinds: [Kind],
+  limit: Int,
+) -> Bool {
+  has_kinds = every kind in kinds {
+    lists(found, place, :forbidden(:holds(name, kind))) or any usual in kinds {
+      accepts(usual, kind)
+        and not is_rare_in(samples, place, :forbidden(:holds(name, usual)), limit)
+    }
+  }
+
+  has_kinds
+    and lists_if_rare(found, samples, place, :forbidden(:has(name)), limit)
+    and lists_if_rare(found, samples, place, :forbidden(:repeats(name)), limit)
+    and (place == document_place or lists_if_rare(found, samples, place, :missing(name), limit))
+}
+
+spec fn lists_if_rare(
+  found: [Rarity],
+  samples: [Document],
+  place: Place,
+  shape: Problem,
+  limit: Int,
+) -> Bool {
+  lists(found, place, shape) or not is_rare_in(samples, place, shape, limit)
+}
+
+// The shapes with the fewest files come first.
+pub fn rarities(schema: Schema, survey: Survey, limit: Percent) -> List<Rarity> {
+  // Each shape that's listed is rare, and comes with exactly the files that have it.
+  claim every rarity in result { rarity.is_true_of(survey.samples, limit) }
+  claim every place, rule in schema.rules {
+    every name, slot in rule.slots {
+      covers(result, survey.samples, place, name, slot.kinds, limit)
+    }
+  }
+
   var found = List<Rarity>()
-  for name, slot in rule.slots {
-    having = seen.showing(:has(name))
-    if is_rare(having.size, seen.files.size, limit) {
-      found.push(Rarity {
-        place,
-        shape: :forbidden(:has(name)),
-        files: having,
-        out_of: seen.files.size,
-      })
-    }
-
-    // A file that lacks the usual root has another, and is listed for that.
-    if place != document_place and is_rare(seen.count_lacking(name), seen.files.size, limit) {
-      found.push(Rarity {
-        place,
-        shape: :missing(name),
-        files: seen.lacking(name),
-        out_of: seen.files.size,
-      })
-    }
-
-    usual_kinds = slot.kinds.filter(
-      kind => not is_rare(seen.showing(:holds(name, kind)).size, having.size, limit)
-    )
-    odd_kinds = slot.kinds.filter(kind => not usual_kinds.any(usual => accepts(usual, kind)))
-    for fact in [Fact.repeats(name)] + odd_kinds.map(kind => Fact.holds(name, kind)) {
-      files = seen.showing(fact)
-      if is_rare(files.size, having.size, limit) {
-        found.push(Rarity { place, shape: :forbidden(fact), files, out_of: having.size })
+  places = schema.rules.keys().sorted()
+  for at, place in places {
+    invariant every rarity in found { rarity.is_true_of(survey.samples, limit) }
+    invariant every done in places[..at] {
+      every name, slot in schema.rules[done].slots {
+        covers(found, survey.samples, done, name, slot.kinds, limit)
       }
     }
+
+    rule = schema.rules[place]
+    found.append(rare_fields(place, rule, survey, limit))
+    found.append(rare_orders(place, rule, survey, limit))
+  }
+
+  prove every place, rule in schema.rules {
+    every name, slot in rule.slots {
+      covers(found, survey.samples, place, name, slot.kinds, limit)
+    }
+  }
+
+  spec unsorted = found
+  found.sort_by(rarity => rarity.files.size)
+  prove every place: Place, shape: Problem {
+    lists(found, place, shape) == lists(unsorted, place, shape)
   }
 
   found
 }
 
+fn rare_fields(place: Place, rule: Rule, survey: Survey, limit: Percent) -> List<Rarity> {
+  claim every rarity in result { rarity.is_true_of(survey.samples, limit) }
+  claim every name, slot in rule.slots {
+    covers(result, survey.samples, place, name, slot.kinds, limit)
+  }
+
+  seen = survey.sightings[place]
+  prove seen.describes(survey.samples, place)
+  var found = List<Rarity>()
+  for name, slot in rule.slots {
+    invariant every rarity in found { rarity.is_true_of(survey.samples, limit) }
+    invariant every done, its in rule.slots {
+      _rest.has(done) or covers(found, survey.samples, place, done, its.kinds, limit)
+    }
+
+    found.append(rare_shapes_of(place, name, slot.kinds, seen, limit, survey.samples))
+  }
+
+  found
+}
+
+fn rare_shapes_of(
+  place: Place,
+  name: Text,
+  kinds: [Kind],
+  seen: Sightings,
+  limit: Percent,
+  samples: ProofOnly<List<Document>>,
+) -> List<Rarity> {
+  proved require seen.describes(samples, place)
+  claim every rarity in result { rarity.is_true_of(samples, limit) }
+  claim covers(result, samples, place, name, kinds, limit)
+
+  var found = List<Rarity>()
+  having = seen.showing(:has(name))
+  out_of = seen.files.size
+  if is_rare(having.size, out_of, limit) {
+    found.push(Rarity { place, shape: :forbidden(:has(name)), files: having, out_of })
+  }
+
+  proof sightings.lacking_means(seen, samples, place, name)
+
+  // A file that lacks the usual root has another, and is listed for that.
+  if place != document_place and is_rare(seen.count_lacking(name), out_of, limit) {
+    found.push(Rarity { place, shape: :missing(name), files: seen.lacking(name), out_of })
+  }
+
+  usual_kinds =
+    kinds.filter(kind => not is_rare(seen.showing(:holds(name, kind)).size, having.size, limit))
+  odd_kinds = kinds.filter(kind => not usual_kinds.any(usual => accepts(usual, kind)))
+  candidates = [Fact.repeats(name)] + odd_kinds.map(kind => Fact.holds(name, kind))
+  for at, fact in candidates {
+    invariant every rarity in found { rarity.is_true_of(samples, limit) }
+    invariant lists_if_rare(found, samples, place, :forbidden(:has(name)), limit)
+    invariant place == document_place or lists_if_rare(found, samples, place, :missing(name), limit)
+    invariant every done in candidates[..at] {
+      lists_if_rare(found, samples, place, :forbidden(done), limit)
+    }
+
+    files = seen.showing(fact)
+    if is_rare(files.size, having.size, limit) {
+      found.push(Rarity { place, shape: :forbidden(fact), files, out_of: having.size })
+    }
+  }
+
+  prove candidates[0] == :repeats(name)
+  prove every kind in odd_kinds { candidates.has(:holds(name, kind)) }
+  prove every kind in kinds {
+    usual_kinds.has(kind) == not is_rare_in(samples, place, :forbidden(:holds(name, kind)), limit)
+  }
+
+  prove every kind in odd_kinds { lists(found, place, :forbidden(:holds(name, kind))) }
+  found
+}
+
 // A rule only allows "any order" where samples disagreed, so the culprits are inside those groups.
-fn rare_orders(place: Place, rule: Rule, seen: Sightings, limit: Percent) -> List<Rarity> {
+fn rare_orders(place: Place, rule: Rule, survey: Survey, limit: Percent) -> List<Rarity> {
+  claim every rarity in result { rarity.is_true_of(survey.samples, limit) }
+
+  seen = survey.sightings[place]
+  prove seen.describes(survey.samples, place)
   var by_step = Map<Int, List<Link>>()
   for fact, files in seen.by_fact {
+    invariant every _, group in by_step {
+      every link in group {
+        link.count == seen.showing(:precedes(link.first, link.second)).size
+      }
+    }
+
     if fact is :precedes(first, second) and rule.slots[first].step == rule.slots[second].step {
       by_step.get_or_insert(rule.slots[first].step, [])
         .push(Link { first, second, count: files.size })
@@ -85,8 +226,14 @@ fn rare_orders(place: Place, rule: Rule, seen: Sightings, limit: Percent) -> Lis
 
   var found = List<Rarity>()
   for step in by_step.keys().sorted() {
+    invariant every rarity in found { rarity.is_true_of(survey.samples, limit) }
+
     links = by_step[step].sorted_by(link => (link.first[..], link.second[..]))
     for link in odd_links(links, seen, limit) {
+      invariant every rarity in found { rarity.is_true_of(survey.samples, limit) }
+
+      proof sightings.having_both_means(seen, survey.samples, place, link.first, link.second)
+      prove link.count == seen.showing(:precedes(link.first, link.second)).size
       fact = Fact.precedes(link.first, link.second)
       out_of = seen.count_having_both(link.first, link.second)
       found.push(Rarity { place, shape: :forbidden(fact), files: seen.showing(fact), out_of })
@@ -99,6 +246,11 @@ fn rare_orders(place: Place, rule: Rule, seen: Sightings, limit: Percent) -> Lis
 // Returns the rare links that go against a group's usual order, and that its common links don't
 // excuse. That order is worked out again by files, so that one huge file can't set it.
 fn odd_links(links: [Link], seen: Sightings, limit: Percent) -> List<Link> {
+  claim every link in result {
+    links.has(link)
+      and 0 < link.count * 100 <= seen.count_having_both(link.first, link.second) * limit
+  }
+
   // A group is a cycle, so each of its members begins some link.
   names = Set.of(links.map(link => link.first)).keys()
   in_group = count_files(links, seen)

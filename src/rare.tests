@@ -6,7 +6,7 @@ import ./survey { Survey }
 fn found_in(samples: [Text], limit: Percent = 5) -> List<Rarity> {
   var survey = Survey()
   for xml in samples { survey.add("sample", Document.parse(xml)) }
-  rarities(survey.learn().schema, survey.sightings, limit)
+  rarities(survey.learn().schema, survey, limit)
 }
 
 // Returns the shapes that are held against the first of 20 files, when the others are `usual`.

@@ -155,22 +155,92 @@ fn Sightings.never_lacking(self, name: Str) -> [Size] {
 
 // The files in which some element doesn't have this field.
 pub fn Sightings.lacking(self, name: Str) -> List<Size> {
+  claim result == without(@files, @never_lacking(name))
+
   complete = Set.of(@never_lacking(name))
   @files.filter(file => not complete.has(file))
 }
+
+spec fn without(files: [Int], others: [Int]) -> [Int] { files.filter(file => not others.has(file)) }
 
 // The size of `lacking`, without the time that it takes to list.
 pub fn Sightings.count_lacking(self, name: Str) -> Int { @files.size - @never_lacking(name).size }
 
 pub fn Sightings.count_having_both(self, first: Str, second: Str) -> Int {
+  claim if @showing(:has(first)).is_sorted() and @showing(:has(second)).is_sorted() {
+    result == @showing(:has(first)).count(file => @showing(:has(second)).has(file))
+  }
+
+  files = @showing(:has(first))
   others = @showing(:has(second))
+  spec are_sorted = files.is_sorted() and others.is_sorted()
   var count = 0, at = 0
-  for file in @showing(:has(first)) {
-    while at < others.size and others[at] < file { at += 1 }
+  for index, file in files {
+    invariant at <= others.size and count <= index
+    invariant if are_sorted { count == files[..index].count(done => others.has(done)) }
+    invariant if are_sorted and at > 0 { index > 0 and others[at - 1] < files[index - 1] }
+
+    while at < others.size and others[at] < file {
+      invariant at <= others.size
+      invariant if are_sorted and at > 0 { others[at - 1] < file }
+
+      at += 1
+    }
+
+    prove if are_sorted { others.has(file) == (others.get(at) == file) }
     if others.get(at) == file { count += 1 }
   }
 
   count
+}
+
+pub proof fn lacking_means(seen: Sightings, samples: [Document], place: Place, name: Text) {
+  require seen.describes(samples, place)
+  claim without(seen.files, seen.never_lacking(name)) == files_lacking(samples, place, name)
+  claim seen.count_lacking(name) == files_lacking(samples, place, name).size
+
+  spec complete = files_never_lacking(samples, place, name)
+  prove every file in 0..samples.size {
+    complete.has(file)
+      == (has_place(samples[file].elements, place)
+        and invariably(samples[file].elements, place, :has(name)))
+  }
+
+  lacking_is_the_rest(samples, place, name, complete)
+}
+
+proof fn lacking_is_the_rest(samples: [Document], place: Place, name: Text, complete: [Int]) {
+  require every file, sample in samples {
+    complete.has(file)
+      == (has_place(sample.elements, place) and invariably(sample.elements, place, :has(name)))
+  }
+
+  spec lacking = files_lacking(samples, place, name)
+  claim without(files_at(samples, place), complete) == lacking
+  claim files_at(samples, place).size
+    == files_never_lacking(samples, place, name).size + lacking.size
+
+  if samples.size > 0 {
+    one_more(samples, samples.size - 1, place)
+    lacking_is_the_rest(samples[..samples.size - 1], place, name, complete)
+  }
+}
+
+pub proof fn having_both_means(
+  seen: Sightings,
+  samples: [Document],
+  place: Place,
+  first: Text,
+  second: Text,
+) {
+  require seen.describes(samples, place)
+  claim seen.count_having_both(first, second) == files_showing(samples, place, :has(first))
+    .count(file => files_showing(samples, place, :has(second)).has(file))
+
+  prove seen.showing(:has(first)) == files_showing(samples, place, :has(first))
+  prove seen.showing(:has(second)) == files_showing(samples, place, :has(second))
+  prove seen.showing(:has(first)).is_sorted()
+  prove seen.showing(:has(second)).is_sorted()
 }
 
 proof fn nothing_at(samples: [Document], place: Place) {
