@@ -10,6 +10,8 @@ pub data Node { parent: Size?, name: Text, attributes: List<Attribute>, text: Te
 // A declaration such as xmlns:name="uri".
 pub data Prefix { name: Text, uri: Text }
 
+Prefix is Ordered
+
 // The nodes are in document order. The list is flat, so that any depth is safe.
 pub data Tree { nodes: List<Node>, prefixes: List<Prefix> }
 

@@ -159,7 +159,7 @@ pub fn excerpt(value: Str) -> Text { quote(shortened(value)) }
 fn quote(text: Str) -> Text { printf.replace_control_chars(json.quote(text)) }
 
 // However the same elements were ordered, each field gets the same examples.
-pub proof fn order_never_matters(
+pub proof fn examples_ignore_order(
   a: Examples,
   b: Examples,
   place: Place,

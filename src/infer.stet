@@ -28,7 +28,7 @@ pub fn infer(counts: Counts) -> Schema {
     }
   }
 
-  // `order_never_matters` builds on this.
+  // `rules_ignore_order` builds on this.
   claim is_made_from(result.rules, counts.tallies)
 
   rules = rules_for(counts.tallies)
@@ -51,7 +51,7 @@ pub fn infer(counts: Counts) -> Schema {
 
 // However the same elements were ordered, each place gets the same rule, with its slots in the same
 // order.
-pub proof fn order_never_matters(a: Counts, b: Counts, place: Place) {
+pub proof fn rules_ignore_order(a: Counts, b: Counts, place: Place) {
   require is_permutation(a.seen, b.seen)
   claim if infer(a) returns first {
     if infer(b) returns second { identical(first.rules.get(place), second.rules.get(place)) }

@@ -22,6 +22,31 @@ pub data Rule { slots: Map<Text, Slot> = Map() }
 // An element whose place has no rule can't have attributes or children.
 pub data Schema { rules: Map<Place, Rule> = Map() }
 
+// A Map remembers the order in which its keys arrived. This forgets the order of the places.
+pub fn Schema.sorted(self) -> Schema {
+  claim every place: Place { identical(result.rules.get(place), @rules.get(place)) }
+
+  schema_of(@sorted_rules())
+}
+
+fn Schema.sorted_rules(self) -> List<(Place, Rule)> {
+  @rules.keys().sorted().map(place => (place, @rules[place]))
+}
+
+fn schema_of(rules: [(Place, Rule)]) -> Schema { Schema { rules: Map.of(rules, pair => pair) } }
+
+pub proof fn equal_schemas_sort_alike(a: Schema, b: Schema) {
+  require every place: Place { identical(a.rules.get(place), b.rules.get(place)) }
+  claim identical(a.sorted(), b.sorted())
+
+  spec left = a.rules.keys().sorted()
+  spec right = b.rules.keys().sorted()
+  permutation_distinct(left, a.rules.keys(), place => place)
+  permutation_distinct(right, b.rules.keys(), place => place)
+  same_members_sorted(left, right, (x, y) => x < y)
+  prove identical(a.sorted_rules(), b.sorted_rules())
+}
+
 pub spec fn Rule.allows(self, fields: [Field]) -> Bool {
   has_slots = every field in fields {
     @slots.get(field.name) is some(slot) and slot.takes(field.kind)

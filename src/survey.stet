@@ -1,13 +1,13 @@
 // All that's kept of the samples, and the schema's text that comes from it.
-import ./counts { Counts }
-import ./elements { Document, Place, document_place }
+import ./counts { Counts, order_leaves_no_trace }
+import ./elements { Document, Element, Place, document_place }
 import ./etree { Prefix }
-import ./examples { Examples }
-import ./infer { infer }
+import ./examples { Examples, examples_ignore_order }
+import ./infer { infer, rules_ignore_order }
 import ./kinds { Kind }
 import ./names { Namespaces }
 import ./reader { read_schema }
-import ./schema { Schema }
+import ./schema { Schema, equal_schemas_sort_alike }
 import ./sightings { Sightings, describe_all }
 import ./writer
 
@@ -22,6 +22,14 @@ pub type Survey {
 }
   claim @files.size == @samples.size
   claim describe_all(@sightings, @samples)
+  claim @counts.seen == elements_of(@samples) and @examples.seen == elements_of(@samples)
+  claim every prefix: Prefix {
+    @prefixes.has(prefix) == any sample in @samples { sample.prefixes.has(prefix) }
+  }
+
+spec fn elements_of(samples: [Document]) -> [Element] {
+  samples.flat_map(sample => sample.elements)
+}
 
 pub fn Survey.new() -> Survey {
   claim result.files.is_empty() and result.counts.seen.is_empty()
@@ -38,35 +46,102 @@ pub fn Survey.add(edit self, file_name: Str, document: Document) {
   @samples = proof_only(@samples + [document])
   prove identical(@samples[..@files.size], old @samples)
   sightings.add_file(edit @sightings, @files.size, in_file, @samples)
-  for element in document.elements { @examples.add(element) }
+  for at, element in document.elements {
+    invariant @examples.seen == old @examples.seen + document.elements[..at]
+
+    @examples.add(element)
+  }
+
   @prefixes.extend(document.prefixes)
   @files.push(file_name)
 }
 
 pub data Learned { schema: Schema, namespaces: Namespaces, text: Text }
 
+// All that the text is made from. Unlike a Survey, it has no trace of the samples' order.
+data Outline {
+  file_count: Int,
+  schema: Schema,
+  commonest_root: Text,
+  prefixes: List<Prefix>,
+  comments: List<((Place, Text), Text)>,
+}
+
 pub fn Survey.learn(self) -> Learned {
   require @files.size > 0
   claim every element in @counts.seen { result.schema.allows(element) }
+  claim result.schema == infer(@counts)
   claim read_schema(result.text).schema == result.schema
 
-  schema = infer(@counts)
-  namespaces = @namespaces(schema)
-  body = writer.write(schema, namespaces, (place, name) => @comment(place, name))
-  text = "# Learned from {@files.size.with_noun("file", "files")}.\n{body}"
+  @outline().written()
+}
+
+// The same documents in any order, and under any names, give the same text byte for byte.
+pub proof fn order_never_matters(a: Survey, b: Survey) {
+  require is_permutation(a.samples, b.samples), a.files.size > 0
+  claim if a.learn() returns first {
+    if b.learn() returns second { first.text == second.text }
+  }
+
+  same_outline(a, b)
+}
+
+fn Outline.written(take self) -> Learned {
+  claim identical(result.schema, old @schema)
+  claim read_schema(result.text).schema == result.schema
+
+  names = @schema.rules.values().flat_map(rule => rule.slots.keys())
+  namespaces = Namespaces.choose(@commonest_root, names, @prefixes)
+  comments = Map.of_pairs(@comments)
+  body = writer.write(@schema, namespaces, (place, name) => comments[(place, name)])
+  text = "# Learned from {@file_count.with_noun("file", "files")}.\n{body}"
 
   // `check` only sees the text, so a slip in writing or reading it mustn't get as far as a file.
   saved = read_schema(text) catch _ { panic("the schema's text can't be read back") }
-  if saved.schema != schema { panic("the schema's text doesn't say what was learned") }
-  Learned { schema, namespaces, text }
+  if saved.schema != @schema { panic("the schema's text doesn't say what was learned") }
+  Learned { schema: @schema, namespaces, text }
 }
 
-fn Survey.namespaces(self, schema: Schema) -> Namespaces {
+fn Survey.outline(self) -> Outline {
+  schema = infer(@counts).sorted()
   roots = schema.rules[document_place].slots.keys()
+  commonest_root = commonest(@root_counts(roots))
+  comments = @comments(fields_of(schema))
+  Outline {
+    file_count: @files.size,
+    schema,
+    commonest_root,
+    prefixes: @prefixes.keys().sorted(),
+    comments,
+  }
+}
+
+fn Survey.root_counts(self, roots: [Text]) -> List<(Text, Int)> {
   tally = @counts.tallies[document_place]
-  commonest = roots.max_by(root => tally.count(:has(root))) else panic("every file has a root")
-  names = schema.rules.values().flat_map(rule => rule.slots.keys())
-  Namespaces.choose(commonest, names, @prefixes.keys())
+  roots.map(root => (root, tally.count(:has(root))))
+}
+
+fn commonest(roots: [(Text, Int)]) -> Text {
+  (root, _) = roots.max_by(((_, count)) => count) else panic("every file has a root")
+  root
+}
+
+fn fields_of(schema: Schema) -> List<(Place, Text)> {
+  var fields = List<(Place, Text)>()
+  for place, rule in schema.rules {
+    for name, _ in rule.slots { fields.push((place, name)) }
+  }
+
+  fields
+}
+
+fn Survey.comments(self, fields: [(Place, Text)]) -> List<((Place, Text), Text)> {
+  claim result.size == fields.size
+  claim every at, field in fields {
+    @comment(field.0, field.1) returns _ and result[at] == (field, @comment(field.0, field.1))
+  }
+
+  fields.map(field => (field, @comment(field.0, field.1)))
 }
 
 fn Survey.comment(self, place: Place, name: Str) -> Text {
@@ -80,4 +155,82 @@ fn Survey.comment(self, place: Place, name: Str) -> Text {
   values = @examples.quoted(place, name, Kind.all)
   if not values.is_empty() { remarks.push("e.g. {values.join(", ")}") }
   remarks.join(", ")
+}
+
+proof fn same_outline(a: Survey, b: Survey) {
+  require is_permutation(a.samples, b.samples)
+  claim if a.outline() returns first {
+    if b.outline() returns second { identical(first, second) }
+  }
+
+  same_elements(a.samples, b.samples)
+  same_prefixes(a, b)
+  if a.outline() returns _ and b.outline() returns _ {
+    spec left = infer(a.counts)
+    spec right = infer(b.counts)
+    prove every place: Place { identical(left.rules.get(place), right.rules.get(place)) } by {
+      rules_ignore_order(a.counts, b.counts, place)
+    }
+
+    equal_schemas_sort_alike(left, right)
+    same_comments(a, b, fields_of(left.sorted()))
+    same_root_counts(a, b, left.sorted().rules[document_place].slots.keys())
+  }
+}
+
+proof fn same_elements(a: [Document], b: [Document]) {
+  require is_permutation(a, b)
+  claim is_permutation(elements_of(a), elements_of(b))
+
+  prove every element: Element {
+    elements_of(a).count_of(element) == elements_of(b).count_of(element)
+  } by {
+    counted_by_sample(a, element)
+    counted_by_sample(b, element)
+    permutation_sum(a, b, sample => sample.elements.count_of(element))
+  }
+}
+
+proof fn counted_by_sample(samples: [Document], element: Element) {
+  claim elements_of(samples).count_of(element)
+    == samples.sum(sample => sample.elements.count_of(element))
+}
+
+proof fn same_prefixes(a: Survey, b: Survey) {
+  require is_permutation(a.samples, b.samples)
+
+  spec left = a.prefixes.keys().sorted()
+  spec right = b.prefixes.keys().sorted()
+  claim identical(left, right)
+
+  permutation_has_same_items(a.samples, b.samples)
+  prove every prefix: Prefix { a.prefixes.has(prefix) == b.prefixes.has(prefix) }
+  permutation_distinct(left, a.prefixes.keys(), prefix => prefix)
+  permutation_distinct(right, b.prefixes.keys(), prefix => prefix)
+  same_members_sorted(left, right, (x, y) => x < y)
+}
+
+proof fn same_root_counts(a: Survey, b: Survey, roots: [Text]) {
+  require is_permutation(a.counts.seen, b.counts.seen)
+  claim if a.root_counts(roots) returns first {
+    if b.root_counts(roots) returns second { identical(first, second) }
+  }
+
+  order_leaves_no_trace(a.counts, b.counts, document_place)
+}
+
+proof fn same_comments(a: Survey, b: Survey, fields: [(Place, Text)]) {
+  require is_permutation(a.counts.seen, b.counts.seen)
+  claim if a.comments(fields) returns first {
+    if b.comments(fields) returns second { identical(first, second) }
+  }
+
+  prove every field in fields {
+    if a.comment(field.0, field.1) returns first {
+      if b.comment(field.0, field.1) returns second { first == second }
+    }
+  } by {
+    order_leaves_no_trace(a.counts, b.counts, field.0)
+    examples_ignore_order(a.examples, b.examples, field.0, field.1, Kind.all)
+  }
 }
