@@ -106,10 +106,7 @@ fn Document.of(tree: Tree) -> Document {
     parent: Size = if node.parent is some(index) { index + 1 } else { 0 }
     edit ordinal = siblings.get_or_insert((parent, node.name[..]), 0)
     ordinal += 1
-    spec earlier = document.elements
     document.add(node, Position { parent, ordinal })
-    proof still_mirrors(earlier, document.elements, tree.nodes[..at], node, parent)
-    prove tree.nodes[..at + 1] == tree.nodes[..at] + [node]
   }
 
   document
@@ -137,30 +134,6 @@ spec fn is_added(was: [Element], now: [Element], node: Node, parent: Int) -> Boo
     and is_field(field, node.name.bytes, node.text)
     and now[was.size].place == Place { parent: was[parent].place.name, name: node.name }
     and has_fields(now[was.size].fields, node.attributes, [])
-}
-
-proof fn still_mirrors(was: [Element], now: [Element], nodes: [Node], node: Node, parent: Int) {
-  require mirrors(was, nodes), is_added(was, now, node, parent)
-  require parent == if node.parent is some(index) { index + 1 } else { 0 }
-  claim mirrors(now, nodes + [node])
-
-  spec all = nodes + [node]
-  prove every at, earlier in nodes {
-    is_placed(was[at + 1].place, nodes, at + 1) and earlier.parent != nodes.size
-  }
-
-  prove children_of(nodes, was.size).is_empty()
-  prove every index in 0..now.size {
-    children_of(all, index) == children_of(nodes, index) + if index == parent { [node] } else { [] }
-  }
-
-  prove every index, element in now { is_placed(element.place, all, index) }
-  prove every index, element in now {
-    has_fields(element.fields, attributes_of(all, index), children_of(all, index))
-  } by {
-    cases index == parent
-    cases index == was.size
-  }
 }
 
 pub fn Document.parent_of(self, index: Size) -> Size? { @positions[index]?.parent }

@@ -185,11 +185,6 @@ proof fn same_are_kept(a: Examples, b: Examples, place: Place, name: Text, kind:
   spec right = kept_at(b.by_place, place, name, kind)
   claim identical(left, right)
 
-  permutation_has_same_items(a.seen, b.seen)
-  prove every example: Example {
-    is_in(a.seen, place, name, kind, example) == is_in(b.seen, place, name, kind, example)
-  }
-
   lowest_are_unique(left, right)
 }
 
@@ -197,7 +192,4 @@ proof fn lowest_are_unique(a: [Example], b: [Example]) {
   require is_short_list(a), every example in b { accounts_for(a, example) }
   require is_short_list(b), every example in a { accounts_for(b, example) }
   claim identical(a, b)
-
-  prove a.get(0) == b.get(0)
-  prove a.get(1) == b.get(1)
 }

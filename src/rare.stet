@@ -136,10 +136,11 @@ fn rare_fields(place: Place, rule: Rule, survey: Survey, limit: Percent) -> List
   }
 
   seen = survey.sightings[place]
-  prove seen.describes(survey.samples, place)
   var found = List<Rarity>()
   for name, slot in rule.slots {
     invariant every rarity in found { rarity.is_true_of(survey.samples, limit) }
+
+    // The fields that are done stay covered as the list grows.
     invariant every done, its in rule.slots {
       _rest.has(done) or covers(found, survey.samples, place, done, its.kinds, limit)
     }
@@ -181,7 +182,6 @@ fn rare_shapes_of(
   odd_kinds = kinds.filter(kind => not usual_kinds.any(usual => accepts(usual, kind)))
   candidates = [Fact.repeats(name)] + odd_kinds.map(kind => Fact.holds(name, kind))
   for at, fact in candidates {
-    invariant every rarity in found { rarity.is_true_of(samples, limit) }
     invariant lists_if_rare(found, samples, place, :forbidden(:has(name)), limit)
     invariant place == document_place or lists_if_rare(found, samples, place, :missing(name), limit)
     invariant every done in candidates[..at] {

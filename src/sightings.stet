@@ -176,7 +176,6 @@ pub fn Sightings.count_having_both(self, first: Str, second: Str) -> Int {
   spec are_sorted = files.is_sorted() and others.is_sorted()
   var count = 0, at = 0
   for index, file in files {
-    invariant at <= others.size and count <= index
     invariant if are_sorted { count == files[..index].count(done => others.has(done)) }
     invariant if are_sorted and at > 0 { index > 0 and others[at - 1] < files[index - 1] }
 
@@ -200,11 +199,6 @@ pub proof fn lacking_means(seen: Sightings, samples: [Document], place: Place, n
   claim seen.count_lacking(name) == files_lacking(samples, place, name).size
 
   spec complete = files_never_lacking(samples, place, name)
-  prove every file in 0..samples.size {
-    complete.has(file)
-      == (has_place(samples[file].elements, place)
-        and invariably(samples[file].elements, place, :has(name)))
-  }
 
   lacking_is_the_rest(samples, place, name, complete)
 }

@@ -44,7 +44,6 @@ pub fn Survey.add(edit self, file_name: Str, document: Document) {
   in_file = Counts.of(document.elements)
   @counts.add_all(in_file)
   @samples = proof_only(@samples + [document])
-  prove identical(@samples[..@files.size], old @samples)
   sightings.add_file(edit @sightings, @files.size, in_file, @samples)
   for at, element in document.elements {
     invariant @examples.seen == old @examples.seen + document.elements[..at]
@@ -185,6 +184,7 @@ proof fn same_elements(a: [Document], b: [Document]) {
   prove every element: Element {
     elements_of(a).count_of(element) == elements_of(b).count_of(element)
   } by {
+    // An element's count is a sum over the samples, and a sum is the same in any order.
     counted_by_sample(a, element)
     counted_by_sample(b, element)
     permutation_sum(a, b, sample => sample.elements.count_of(element))
