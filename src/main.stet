@@ -54,8 +54,14 @@ fn find_inputs(operands: [cli.File]) -> List<Input> {
 fn learn(operands: [cli.File], options: Learn) -> u8 {
   // It only exits with 0 if no sample was left out.
   claim if succeeds and result == 0 {
-    Input.load never failed
-      and any find_inputs returned found { Survey.add.calls.size == found.size }
+    Input.load never failed and any find_inputs returned found {
+      Survey.add.calls.size == found.size and every file in found { Input.load(file) returned _ }
+    }
+  }
+
+  // A document is noted under the name of the file that it came from.
+  claim before Survey.add(_, name, added) {
+    last Input.load(file) returned loaded and name == file.name and added == loaded
   }
 
   samples = find_inputs(operands)
@@ -69,7 +75,9 @@ fn learn(operands: [cli.File], options: Learn) -> u8 {
   var survey = Survey()
   for at, sample in samples {
     invariant Survey.add.calls.size == survey.files.size <= at
-    invariant survey.files.size < at or Input.load never failed
+    invariant if survey.files.size == at {
+      Input.load never failed and every done in samples[..at] { Input.load(done) returned _ }
+    }
 
     document = sample.load() catch e {
       print_line("{sample.name}: left out, as it {e.reason}")
@@ -114,14 +122,22 @@ fn check(schema_file: cli.File, operands: [cli.File]) -> u8 {
 
   // It looks at every file, and exits with 0 exactly if none has a problem.
   claim if succeeds {
-    (any find_inputs returned found { problems_in.calls.size == found.size })
-      and (result == 0) == every problems_in returned listed { listed.is_empty() }
+    any find_inputs returned found {
+      problems_in.calls.size == found.size and every file in found { problems_in(file, _) called }
+    }
+  }
+
+  claim if succeeds {
+    (result == 0) == every problems_in returned listed { listed.is_empty() }
   }
 
   saved = load_schema(schema_file)
   deliveries = find_inputs(operands)
   var passed = 0
-  for delivery in deliveries {
+  for at, delivery in deliveries {
+    invariant problems_in.calls.size == at
+    invariant every done in deliveries[..at] { problems_in(done, _) called }
+
     problems = problems_in(delivery, saved)
     for problem in problems { print_line("{delivery.name}: {problem}") }
     if problems.is_empty() { passed += 1 }
