@@ -15,6 +15,12 @@ test "comments say how often an optional field is there, and give examples" {
   )
 }
 
+test "the commonest root sets the default namespace, and a tie goes by name" {
+  (a, b) = (`<p:r xmlns:p="urn:a"/>`, `<q:r xmlns:q="urn:b"/>`)
+  expect text_from([a, b, b]).contains("namespace \"urn:b\"\nnamespace p \"urn:a\"\n")
+  expect text_from([b, a]).contains("namespace \"urn:a\"\nnamespace q \"urn:b\"\n")
+}
+
 // Some of these are also words of the schema's own syntax.
 const tags = ["a", "b", "any", "document", "namespace", "p:a", "q:a", "é.1"]
 const values = ["", "", "1", "2", "3", "1.5", "true", "2024-01-31", "n/a", "#\n}", "&#x202e;"]
