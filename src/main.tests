@@ -80,6 +80,15 @@ test "a sample is never overwritten" with scenarios {
   })
 }
 
+test "`learn -o *.ubl` doesn't overwrite the first sample" with scenarios {
+  with_samples(() => {
+    write_file("1.ubl", first_order)
+    write_file("2.ubl", second_order)
+    expect run_command("learn -o 1.ubl 2.ubl").exit_code == 2
+    expect read_file("1.ubl") == first_order
+  })
+}
+
 test "the samples pass their own schema" with scenarios {
   with_samples(() => {
     expect run_command("learn in -o schema").exit_code == 0
