@@ -1,5 +1,5 @@
 // These tests run the real main, and the real Python, on a simulated disk.
-import server/scenarios { CommandResult, read_file, run_command, write_file }
+import server/scenarios { CommandResult, read_file, read_file_bytes, run_command, write_file }
 
 const first_order = `<order id="1"><item><qty>2</qty></item><item><qty>2</qty></item></order>`
 const second_order = `<order id="1"><item><qty>2</qty></item><note>Ring twice</note></order>`
@@ -86,6 +86,33 @@ test "`learn -o *.ubl` doesn't overwrite the first sample" with scenarios {
     write_file("2.ubl", second_order)
     expect run_command("learn -o 1.ubl 2.ubl").exit_code == 2
     expect read_file("1.ubl") == first_order
+  })
+}
+
+test "no XML file is overwritten, whatever its name, its encoding or the operands" with scenarios {
+  name = each("a", "a.ubl", "a.schema", "in/a.txt", "in/c.xml")
+  operands = each("in", "in/a.xml", "{name} in")
+  contents = each(
+    concat([first_order]),
+    concat(["\u{feff}<?xml version='1.0'?><a/>"]),
+    concat(["\r\n <!-- cut short"]),
+    concat([[0xff, 0xfe], "<\0a\0/\0>\0"]),
+    concat([[0xfe, 0xff], "\0<\0a\0/\0>"]),
+  )
+
+  with_samples(() => {
+    write_file(name, contents)
+    expect run_command("learn {operands} -o {name}").exit_code == 2
+    expect read_file_bytes(name) == contents
+  })
+}
+
+test "an old schema or an empty file is replaced" with scenarios {
+  before = each("", "# <order> files\ndocument\n  a\n", "document\n  a  # <a>\n")
+  with_samples(() => {
+    write_file("schema", before)
+    expect run_command("learn in -o schema").exit_code == 0
+    expect read_file("schema") == order_schema
   })
 }
 
