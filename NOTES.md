@@ -20,9 +20,8 @@
 ## Other rules
 - A sample that can't be read or isn't well-formed is named and left out, and the schema is still
   saved. If no sample is usable, or an operand doesn't exist, the old schema stays.
-- A schema can't be saved under a name that ends in .xml, since `learn -o *.xml` would otherwise
-  overwrite the first sample. If a link leads out of a sample folder, it can't be saved over any
-  file that begins like XML either, since that may be behind the link.
+- A schema can't be saved over any file that begins like XML, since `learn -o *` would otherwise
+  overwrite the first sample. Nor can it be saved under a name that ends in .xml.
 - In a folder, .xml matches in any case, and other files are ignored. A link that leads out of the
   folder isn't followed, and counts as one unreadable file whatever it's called, since there may be
   samples behind it. To have it followed, name it on the command line too.

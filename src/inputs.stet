@@ -51,19 +51,20 @@ fn leaves_folder(folder: Path, link: Str) -> Bool {
   false
 }
 
-// Whether saving to `path` could replace one of these files.
-pub fn any_may_be_at(inputs: [Input], path: Path) -> Bool {
+// Whether saving to `path` could replace a sample. Any XML file may be one, since `learn -o *`
+// makes the first sample the output, and there may be others behind a link that leads out of its
+// folder.
+pub fn may_be_sample(path: Path, inputs: [Input]) -> Bool {
   claim if succeeds and not result {
-    every input in inputs { Input.may_be_at(input, path) returned false }
+    begins_like_xml(path) returned false
+      and every input in inputs { Input.is_at(input, path) returned false }
   }
 
-  inputs.any(input => input.may_be_at(path))
+  begins_like_xml(path) or inputs.any(input => input.is_at(path))
 }
 
-// Where a link leads is hidden once it leaves its folder, so then any XML file may be behind it. A
-// link that's broken isn't anywhere.
-fn Input.may_be_at(self, path: Path) -> Bool {
-  if @leads_out { return begins_like_xml(path) }
+// A link that's broken, or that can't be followed, isn't anywhere.
+fn Input.is_at(self, path: Path) -> Bool {
   io.is_same_file(@path, path) catch io.Error { reason: :denied | :invalid | :not_folder, .. } {
     false
   }

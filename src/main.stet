@@ -37,7 +37,7 @@ claim never uses files except [files.read, io.save_or_print]
 
 claim before io.save_or_print(out, _) {
   last find_inputs returned samples
-    and last inputs.any_may_be_at(compared, path) returned false
+    and last inputs.may_be_sample(path, compared) returned false
     and compared == samples
     and out == path
 }
@@ -67,8 +67,8 @@ fn learn(operands: [cli.File], options: Learn) -> u8 {
   samples = find_inputs(operands)
   out = options.out.path()
 
-  // The name is tested too, since `learn -o *.xml` makes the first sample the output.
-  if inputs.has_xml_name(options.out.text()) or inputs.any_may_be_at(samples, out) {
+  // A schema with such a name would be taken for a sample the next time.
+  if inputs.has_xml_name(options.out.text()) or inputs.may_be_sample(out, samples) {
     fail Refusal { message: "the schema can't be saved over a sample, or as a .xml file" }
   }
 
