@@ -20,3 +20,7 @@ cat report
 test "$code" = 1
 test "$(grep -c "left out, as it can't be read" report)" = 4
 grep -q 'Learned from 1 of 5 files.' report
+
+# A schema that's written to standard output can be used.
+"$PROGRAM" learn in/a.xml -o /dev/stdout > printed
+"$PROGRAM" check printed in/a.xml
