@@ -24,3 +24,20 @@ grep -q 'Learned from 1 of 5 files.' report
 # A schema that's written to standard output can be used.
 "$PROGRAM" learn in/a.xml -o /dev/stdout > printed
 "$PROGRAM" check printed in/a.xml
+
+# Wherever the schema goes, it's the same, and none of the report is mixed into it or lost.
+echo '<a>' > cut.xml
+learn_to() { "$PROGRAM" learn in/a.xml cut.xml -o "$1" || test $? = 1; }
+learn_to schema > report
+ln -s /dev/stdout link
+for out in /dev/stdout /dev/fd/1 link; do
+  learn_to $out > printed 2> errors
+  cmp printed schema
+  cmp errors report
+  learn_to $out 2> errors | cmp - schema
+  cmp errors report
+done
+
+learn_to /dev/stderr > printed 2> errors
+cmp errors schema
+cmp printed report
