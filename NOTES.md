@@ -22,6 +22,7 @@
   saved. If no sample is usable, or an operand doesn't exist, the old schema stays.
 - A schema can't be saved over any file that begins like XML, since `learn -o *` would otherwise
   overwrite the first sample. Nor can it be saved under a name that ends in .xml.
+- With `-o /dev/stdout`, the report goes to standard error.
 - In a folder, .xml matches in any case, and other files are ignored. A link that leads out of the
   folder isn't followed, and counts as one unreadable file whatever it's called, since there may be
   samples behind it. To have it followed, name it on the command line too.

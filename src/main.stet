@@ -31,6 +31,7 @@ Command is cli.Cli
 Learn is cli.Cli { out as "-o --out SCHEMA", rare as "--rare PERCENT" }
 
 type Refusal { message: Text }
+type Stream = stdout | stderr
 
 // The only file that's ever written is one that was compared with all the samples that were found.
 claim never uses files except [files.read, io.save_or_print]
@@ -43,7 +44,13 @@ claim before io.save_or_print(out, _) {
 }
 
 // The names of files and namespaces come from the supplier, and mustn't control the terminal.
-fn print_line(line: Str) { Console.print(printf.replace_control_chars(line)) }
+fn print_line(line: Str, to: Stream = :stdout) {
+  safe = printf.replace_control_chars(line)
+  match to {
+    :stdout => Console.print(safe)
+    :stderr => io.print_error(safe)
+  }
+}
 
 fn find_inputs(operands: [cli.File]) -> List<Input> {
   found = inputs.find(operands)
@@ -72,6 +79,9 @@ fn learn(operands: [cli.File], options: Learn) -> u8 {
     fail Refusal { message: "the schema can't be saved over a sample, or as a .xml file" }
   }
 
+  // The report mustn't end up in the schema.
+  report: Stream = if io.is_same_file(out, "/dev/stdout") { :stderr } else { :stdout }
+
   var survey = Survey()
   for at, sample in samples {
     invariant Survey.add.calls.size == survey.files.size <= at
@@ -80,7 +90,7 @@ fn learn(operands: [cli.File], options: Learn) -> u8 {
     }
 
     document = sample.load() catch e {
-      print_line("{sample.name}: left out, as it {e.reason}")
+      print_line("{sample.name}: left out, as it {e.reason}", to: report)
       continue
     }
 
@@ -94,8 +104,8 @@ fn learn(operands: [cli.File], options: Learn) -> u8 {
   learned = survey.learn()
   io.save_or_print(out, add => add(learned.text))
 
-  print_line("Learned from {share_of_files(survey.files.size, samples.size)}.")
-  for line in rare_report(survey, learned, options.rare) { print_line(line) }
+  print_line("Learned from {share_of_files(survey.files.size, samples.size)}.", to: report)
+  for line in rare_report(survey, learned, options.rare) { print_line(line, to: report) }
   if survey.files.size == samples.size { 0 } else { 1 }
 }
 
