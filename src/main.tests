@@ -152,6 +152,16 @@ test "check says where and how each file breaks the schema" with scenarios {
   })
 }
 
+test "a field of timestamps with a zone such as +0100 doesn't take any text" with scenarios {
+  with_samples(() => {
+    write_file("sample", "<sent>2026-03-01T10:00:00+0100</sent>")
+    write_file("new", "<sent>soon</sent>")
+    expect run_command("learn sample -o schema").exit_code == 0
+    expect run_command("check schema new").stdout
+      == "new: /: sent is text \"soon\", not datetime\n0 of 1 file passed.\n"
+  })
+}
+
 test "a schema that's missing or broken is refused" with scenarios {
   with_samples(() => {
     expect run_command("check schema in") == refusal("\"schema\": no such file or folder")
