@@ -52,3 +52,27 @@ test "an integer passes as a decimal, but not the other way round" {
   expect accepts(:decimal, :integer) and not accepts(:integer, :decimal)
   expect accepts(:text, :date) and not accepts(:date, :text)
 }
+
+const clocks = ["00:00", "09:30:15", "23:59:59.999999", "09:30:15,5", "23:59:60", "24:00:00"]
+const bad_clocks = ["", "9:30", "24:00:01", "09:60", "09:30:61", "09:30:15,", "09,30"]
+const zones = ["", "Z", "+01:00", "-23:59", "+0100", "-0530", "+00", "-08"]
+const bad_zones = ["+", "+1", "+010", "+24", "-0160", "+01:0", "+01:00:00", "Z+01", "+01Z", "+é1"]
+
+test "a time is any clock with any zone, alone or after a date" {
+  (day, kind) =
+    each(("", Kind.time), ("2024-02-29T", Kind.datetime), ("2024-02-29 ", Kind.datetime))
+  for clock in clocks {
+    for zone in zones { expect kind_of("{day}{clock}{zone}") == kind }
+    for zone in bad_zones { expect kind_of("{day}{clock}{zone}") == :text }
+  }
+}
+
+test "a zone doesn't make a time of a bad clock" {
+  for clock in bad_clocks {
+    for zone in zones { expect kind_of("2024-02-29T{clock}{zone}") == :text }
+  }
+}
+
+test "a date with a serial number after it isn't a date" {
+  expect kind_of(each("2024-02-29-0001", "2024-02-29-01")) == :text
+}
