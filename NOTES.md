@@ -30,8 +30,9 @@
 - Whitespace around a value, comments, processing instructions and the order of attributes are
   ignored. All the text directly inside an element, between its children too, is one value.
 - A boolean is `true` or `false`. An integer may have a sign and leading zeros. A decimal has a point
-  or an exponent. Dates and times are ISO 8601, with an optional zone, and a datetime may have a
-  space for its T. Anything else, such as `9,50` or `31/12/2026`, is text.
+  or an exponent. Dates and times are ISO 8601's `2026-12-31` and `09:30`, with optional seconds,
+  and a datetime may have a space for its T. A zone is `Z` or `+01:00`, or after a time also `+0100`
+  or `+01`. Anything else, such as `9,50`, `31/12/2026` or `20261231T0930`, is text.
 - Children whose order no sample settles get a fixed one, by name, and `check` enforces it.
 - Children that alternate, as in a b a b, are in an `any order` group, which is written in the order
   that seems most usual. A rare child between two others can sway that.

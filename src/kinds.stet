@@ -60,17 +60,36 @@ fn is_decimal(value: Str) -> Bool {
   is_digits(whole + (fraction else ""))
 }
 
-// Removes a time zone from the end, which is Z or an offset such as +01:00.
-fn without_zone(value: Str) -> Str {
+// A date's offset needs its colon, since 2026-03-01-0001 is more likely a serial number.
+fn is_date(value: Str) -> Bool {
   offset = value.last_bytes(6)
-  is_offset =
-    offset.size == 6 and offset[0] is '+' | '-' and time.TimeOfDay.parse(offset[1..]) is not none
-  value.trim_suffix(if is_offset { offset } else { "Z" })
+  zone = if offset.size == 6 and is_offset(offset.bytes) { offset } else { "Z" }
+  time.Date.parse(value.trim_suffix(zone)) is not none
 }
 
-fn is_date(value: Str) -> Bool { time.Date.parse(without_zone(value)) is not none }
+const signs = ascii_set("+-")
 
-fn is_time(value: Str) -> Bool { time.TimeOfDay.parse(without_zone(value)) is not none }
+fn is_time(value: Str) -> Bool {
+  sign_at = value.find_in(signs) else return is_clock(value.trim_suffix("Z"))
+  is_clock(value[..sign_at]) and is_offset(value.bytes[sign_at..])
+}
+
+// ISO 8601 also has the end of the day, leap seconds and a decimal comma, which TimeOfDay doesn't.
+fn is_clock(clock: Str) -> Bool {
+  if not clock.has(':') { return false }
+  clock is "24:00" | "24:00:00"
+    or time.TimeOfDay.parse(clock.replace(":59:60", ":59:59").replace(",", ".")) is not none
+}
+
+// Such as +01:00, +0100 or +01.
+fn is_offset(offset: [u8]) -> Bool {
+  match offset {
+    ['+' | '-', a, b, ':', c, d] | ['+' | '-', a, b, c, d] =>
+      time.TimeOfDay.parse([a, b, ':', c, d]) is not none
+    ['+' | '-', a, b] => time.TimeOfDay.parse([a, b, ':', '0', '0']) is not none
+    else => false
+  }
+}
 
 fn is_datetime(value: Str) -> Bool {
   (day, some(clock)) = value.cut(if value.has('T') { 'T' } else { ' ' }) else return false
