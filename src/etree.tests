@@ -27,6 +27,10 @@ test "the declared encoding is used" {
   expect text_of(latin) == "£" and text_of(japanese) == "日"
 }
 
+test "a file that declares utf8, with no hyphen, may have accents" {
+  expect text_of("<?xml version='1.0' encoding='utf8'?><a>é</a>") == "é"
+}
+
 test "a broken file is refused, with the place of the mistake" {
   expect Xml.parse("<a>\n<b></a>") fails NotXml { reason: "mismatched tag: line 2, column 5" }
   expect Xml.parse(each("", "<a/><a/>", `<?xml version="1.0" encoding="nope"?><a/>`)) fails NotXml {
