@@ -1,3 +1,5 @@
+import codec
+
 fn text_of(contents: [u8]) -> Text { Xml.parse(contents).nodes[0].text }
 
 test "elements come in document order, with their parents, attributes and own text" {
@@ -29,6 +31,42 @@ test "the declared encoding is used" {
 
 test "a file that declares utf8, with no hyphen, may have accents" {
   expect text_of("<?xml version='1.0' encoding='utf8'?><a>é</a>") == "é"
+}
+
+// Each row has an encoding, some text, and its bytes in hex.
+const encodings: List<(Text, Text, Text)> = [
+  ("UTF-8", "é日", "c3a9e697a5"),
+  ("utf8", "é日", "c3a9e697a5"),
+  ("UTF8", "é日", "c3a9e697a5"),
+  ("cp65001", "é日", "c3a9e697a5"),
+  ("ISO-8859-1", "é", "e9"),
+  ("latin1", "é", "e9"),
+  ("ISO-8859-15", "€", "a4"),
+  ("windows-1252", "€", "80"),
+  ("KOI8-R", "я", "d1"),
+  ("Shift_JIS", "日", "93fa"),
+  ("EUC-JP", "日", "c6fc"),
+  ("ISO-2022-JP", "日", "1b2442467c1b2842"),
+  ("GB18030", "日", "c8d5"),
+  ("Big5", "日", "a4e9"),
+]
+
+test "text is read in any encoding, however that's declared" {
+  (encoding, text, hex) = each(encodings)
+  declaration = each(
+    "<?xml version='1.0' encoding='{encoding}'?>",
+    "<?xml version=\"1.0\"\r\n\tencoding = \"{encoding}\" standalone=\"yes\" ?>\n",
+    "\u{feff}<?xml version='1.0' encoding='{encoding}'?>",
+  )
+
+  encoded = codec.from_hex(hex) else panic("it's hex")
+  expect text_of(concat([declaration, "<a>", encoded, "</a>"])) == text
+}
+
+test "bytes that aren't in the declared encoding are refused" {
+  encoding = each("UTF-8", "utf8", "US-ASCII", "windows-1252", "Shift_JIS", "ISO-2022-JP")
+  contents = concat(["<?xml version='1.0' encoding='{encoding}'?><a>", [0x81], "</a>"])
+  expect Xml.parse(contents) fails NotXml { .. }
 }
 
 test "a broken file is refused, with the place of the mistake" {
