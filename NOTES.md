@@ -26,6 +26,8 @@
 - In a folder, .xml matches in any case, and other files are ignored. A link that leads out of the
   folder isn't followed, and counts as one unreadable file whatever it's called, since there may be
   samples behind it. To have it followed, name it on the command line too.
+- A file may be in UTF-8, UTF-16 or any declared encoding that Python knows and that extends ASCII.
+  An external DTD isn't read, so text with one of its entities, such as `&nbsp;`, "isn't XML".
 - A file that's named twice in the same way counts once.
 - Whitespace around a value, comments, processing instructions and the order of attributes are
   ignored. All the text directly inside an element, between its children too, is one value.

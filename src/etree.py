@@ -1,10 +1,12 @@
 """The Python side of etree.stet."""
+import codecs
 import re
 from xml.etree import ElementTree
 
 from stet import Attribute, Node, NotXml, Prefix, Tree
 
 DECLARED_ENCODING = re.compile(rb"""<\?xml[^>]*\sencoding\s*=\s*["']([\w.-]+)""")
+EXPAT_ENCODINGS = {"utf-8", "utf-16", "utf-16be", "utf-16le", "iso-8859-1", "us-ascii"}
 
 
 class Builder(ElementTree.TreeBuilder):
@@ -21,20 +23,17 @@ class Builder(ElementTree.TreeBuilder):
 
 def parse(contents):
     try:
-        return parse_any_encoding(contents)
+        return read_tree(decoded_if_needed(contents))
     except (ElementTree.ParseError, LookupError, ValueError) as error:
         raise NotXml(str(error))
 
 
-def parse_any_encoding(contents):
-    try:
-        return read_tree(contents)
-    except ValueError:
-        # Expat refuses multi-byte encodings such as Shift_JIS, so Python decodes those first.
-        declared = DECLARED_ENCODING.match(contents)
-        if declared is None:
-            raise
-        return read_tree(contents.decode(declared[1].decode()))
+def decoded_if_needed(contents):
+    """Expat takes any encoding that it doesn't know to have one byte for each character."""
+    unmarked = contents.removeprefix(codecs.BOM_UTF8)
+    declared = DECLARED_ENCODING.match(unmarked)
+    encoding = declared[1].decode().lower() if declared else "utf-8"
+    return contents if encoding in EXPAT_ENCODINGS else unmarked.decode(encoding)
 
 
 def read_tree(source):
