@@ -21,6 +21,10 @@ test "the commonest root sets the default namespace, and a tie goes by name" {
   expect text_from([b, a]).contains("namespace \"urn:a\"\nnamespace q \"urn:b\"\n")
 }
 
+test "a namespace can't put a control character in the schema" {
+  expect text_from([`<r xmlns="urn:&#x9b;2J"/>`]).contains(`namespace "urn:\u009b2J"`)
+}
+
 // Some of these are also words of the schema's own syntax.
 const tags = ["a", "b", "any", "document", "namespace", "p:a", "q:a", "é.1"]
 const values = ["", "", "1", "2", "3", "1.5", "true", "2024-01-31", "n/a", "#\n}", "&#x202e;"]
