@@ -81,3 +81,12 @@ test "shuffling the samples doesn't change a byte of the text" (seed: u64) {
   rng.shuffle(edit samples)
   expect text_from(samples) == before
 }
+
+test "wherever a sample has a character, the text is safe to show and the sample passes" {
+  code = each(9, 10, 13, 0x7f, 0x85, 0x9b, 0xe9, 0x200f, 0x2028, 0x202e, 0x2066, 0x1f600, 0x10fe80)
+  xml = each("<r>a%b</r>", "<r k='%'/>", "<r xmlns='%'/>", "<r xmlns:p='%' p:k=''/>")
+    .replace("%", "&#{code};")
+  text = text_from([xml])
+  expect text.char_list().all(char => char == '\n' or not char.is_unsafe_to_print())
+  expect check.findings(read_schema(text).schema, Document.parse(xml)) == []
+}
