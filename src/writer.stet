@@ -36,9 +36,23 @@ pub fn kind_list(kinds: [Kind]) -> Text { kinds.map(kind => kind.name).join(" | 
 
 fn declarations(namespaces: Namespaces) -> Text {
   var text = ""
-  if namespaces.default_uri != "" { text.add("namespace {json.quote(namespaces.default_uri)}\n") }
-  for uri, prefix in namespaces.prefixes { text.add("namespace {prefix} {json.quote(uri)}\n") }
+  if namespaces.default_uri != "" { text.add("namespace {quote_uri(namespaces.default_uri)}\n") }
+  for uri, prefix in namespaces.prefixes { text.add("namespace {prefix} {quote_uri(uri)}\n") }
   text
+}
+
+// JSON leaves some characters alone that would control a terminal, so those are escaped too.
+fn quote_uri(uri: Str) -> Text {
+  var quoted = ""
+  for char in json.quote(uri).chars {
+    if char.is_unsafe_to_print() {
+      for unit in "{char}".to_utf16() { quoted.add("\\u{unit.hex(4)}") }
+    } else {
+      quoted.push_char(char)
+    }
+  }
+
+  quoted
 }
 
 // The places that have rules, depth first from the document, as someone reading a file meets them.
