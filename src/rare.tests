@@ -294,3 +294,7 @@ test "two odd files are blamed for just their steps against the usual order" (se
 
   expect orders(odd, usual.join("")) == expected
 }
+
+test "a child that usually follows an alternating pair is blamed for coming before it" {
+  expect orders(["xab"], "ababx") == Map.of_pairs([(before("x", "a"), [0])])
+}
