@@ -298,3 +298,49 @@ test "two odd files are blamed for just their steps against the usual order" (se
 test "a child that usually follows an alternating pair is blamed for coming before it" {
   expect orders(["xab"], "ababx") == Map.of_pairs([(before("x", "a"), [0])])
 }
+
+// A usual file has a run of parts, and each of those has its own children, in one of these forms.
+table Part    | forms: Str {
+  single      | "0"
+  optional    | "0,0,0,"
+  repeated    | "0,00"
+  alternating | "01,0101,010101"
+  many_pairs  | "0101,010101"
+  either_way  | "01,10"
+}
+
+// The children of the first part are a and b, those of the second are c and d, and so on.
+fn draw_usual(edit rng: random.Rng, parts: [Part]) -> List<u8> {
+  var letters = List<u8>()
+  for at, part in parts {
+    forms = part.forms.split(',').list()
+    for digit in forms[rng.below(forms.size)].bytes {
+      letters.push('a' + u8(2 * at) + (digit - '0'))
+    }
+  }
+
+  letters
+}
+
+fn part_of(letter: u8) -> u8 { (letter - 'a') / 2 }
+
+test "one odd file is blamed for just its steps back, whatever the usual files' pattern" (
+  seed: u64,
+) {
+  var rng = random.new(seed)
+  parts = List.filled_by(2 + rng.below(4), _ => Part.all[rng.below(Part.all.size)])
+  var files = List.filled_by(80, _ => draw_usual(edit rng, parts))
+  rng.shuffle(edit files[0])
+
+  var expected = Map<Problem, List<Size>>()
+  for at in 1..files[0].size {
+    (first, second) = (files[0][at - 1], files[0][at])
+    if part_of(first) > part_of(second) {
+      expected[before("{Char(first)}", "{Char(second)}")] = [0]
+    }
+  }
+
+  found = found_in(files.map(letters => children(letters.utf8_lossy())))
+    .filter(rarity => rarity.shape is :forbidden(:precedes(_, _)))
+  expect Map.of(found, rarity => (rarity.shape, rarity.files)) == expected
+}
