@@ -77,11 +77,16 @@ fn steps_by_rank(size: Size, links: [(Size, Size)]) -> List<Int> {
 fn usual_ranks(members: [Member], links: [Link]) -> Map<Text, Size> {
   names = by_majority(members, links)
   votes = positions(names)
-  groups = graph.strongly_connected_components(names, links.map(link => (link.second, link.first)))
-  positions(groups.flat_map(group => group.sorted_by(name => votes[name])))
+  positions(cycles_in_order(names, links).flat_map(cycle => cycle.sorted_by(name => votes[name])))
 }
 
-pub fn positions(names: [Text]) -> Map<Text, Size> {
+// Groups the names that lead to each other, and puts each group after all that lead to it.
+// Otherwise they stay as they're given.
+pub fn cycles_in_order(names: [Text], links: [Link]) -> List<List<Text>> {
+  graph.strongly_connected_components(names, links.map(link => (link.second, link.first)))
+}
+
+fn positions(names: [Text]) -> Map<Text, Size> {
   var found = Map<Text, Size>()
   for position, name in names { found[name] = position }
   found

@@ -6,7 +6,7 @@ import ./check { Problem }
 import ./elements { Document, Place, document_place }
 import ./facts { Fact }
 import ./kinds { Kind, accepts }
-import ./order { Link, Member, arrange, positions }
+import ./order { Link, Member, arrange, cycles_in_order }
 import ./schema { Rule, Schema }
 import ./sightings { Sightings, files_at, files_lacking, files_showing }
 import ./survey { Survey }
@@ -265,14 +265,16 @@ fn odd_links(links: [Link], seen: Sightings, limit: Percent) -> List<Link> {
   common = links.filter(
     link => not is_rare(link.count, seen.count_having_both(link.first, link.second), limit)
   )
-  usual = positions(arrange(members, links).keys())
-  steps = arrange(members, without_strays(common, in_group, seen, limit))
+
+  // The common links settle the usual order, and all the links only vote on what they leave open.
+  voted = arrange(members, links).keys()
+  var steps = Map<Text, Size>()
+  for step, cycle in cycles_in_order(voted, without_strays(common, in_group, seen, limit)) {
+    for name in cycle { steps[name] = step }
+  }
+
   common_set = Set.of(common)
-  odd = links.filter(
-    link => not common_set.has(link)
-      and usual[link.first] > usual[link.second]
-      and steps[link.first] != steps[link.second]
-  )
+  odd = links.filter(link => not common_set.has(link) and steps[link.first] > steps[link.second])
 
   // If many children come in no order at all, every link is rare, and no file is to blame.
   if count_files(odd, seen) * 2 >= in_group { [] } else { odd }
