@@ -12,6 +12,14 @@ def run(*arguments, exit_code=0):
     return done.stdout
 
 
+def seconds(*arguments):
+    """The processor time that a run takes, which other work on the machine hardly changes."""
+    before = os.times()
+    run(*arguments)
+    after = os.times()
+    return after.children_user - before.children_user
+
+
 def save(folder, documents):
     Path(folder).mkdir()
     for number, document in enumerate(documents):
@@ -73,5 +81,13 @@ def test_extreme_files():
         run("check", f"{folder}.schema", folder)
 
 
+def test_many_optional_children():
+    save("sparse", ["<r>" + "".join(f"<i><k{n}/></i>" for n in range(30_000)) + "</r>"])
+    learning = seconds("learn", "sparse", "-o", "sparse.schema")
+    checking = seconds("check", "sparse.schema", "sparse")
+    assert checking < 4 * learning + 1, (learning, checking)
+
+
 test_thousands_of_files()
 test_extreme_files()
+test_many_optional_children()
