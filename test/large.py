@@ -88,6 +88,29 @@ def test_many_optional_children():
     assert checking < 4 * learning + 1, (learning, checking)
 
 
+def test_time_grows_with_the_input():
+    """Eight times the input may take twice as long as that, but not the 64 times of a square."""
+
+    def each(template, size):
+        return [template.replace("#", str(number)) for number in range(size)]
+
+    piles = {
+        "names": lambda size: [f"<r>{''.join(each('<k#/>', size))}</r>"],
+        "children": lambda size: [f"<r>{''.join(each('<i><k#/></i>', size))}</r>"],
+        "attributes": lambda size: ["<r>" + "".join(each("<i k#=''/>", size)) + "</r>"],
+        "nesting": lambda size: ["".join(each("<k#>", size) + each("</k#>", size)[::-1])],
+        "files": lambda size: each("<r><a#/><b#/><c#/></r>", size // 3),
+    }
+    for name, documents in piles.items():
+        times = []
+        for size in 4_000, 32_000:
+            folder = f"{name}{size}"
+            save(folder, documents(size))
+            times.append((seconds("learn", folder, "-o", "out"), seconds("check", "out", folder)))
+        assert all(large < 16 * small + 1 for small, large in zip(*times)), (name, times)
+
+
 test_thousands_of_files()
 test_extreme_files()
 test_many_optional_children()
+test_time_grows_with_the_input()
