@@ -1,5 +1,5 @@
 // Finds where a document breaks a schema.
-import ./elements { Document, Element, Field }
+import ./elements { Document, Element, Field, Place }
 import ./facts { Fact, facts_of, shows }
 import ./schema { Rule, Schema }
 
@@ -7,6 +7,40 @@ pub type Problem = forbidden(Fact) | missing(name: Text)
 
 // `element` is an index into the document's elements.
 pub data Finding { element: Size, problem: Problem }
+
+// A schema, and the names that each of its rules requires. With those at hand, an element's check
+// doesn't have to go through all of a rule's optional fields.
+pub type Checker { pub readonly schema: Schema, required: Map<Place, List<Text>> }
+  claim every place, rule in @schema.rules {
+    @required.get(place) is some(names) and are_required(names, rule)
+  }
+
+spec fn are_required(names: [Text], rule: Rule) -> Bool {
+  every name: Text {
+    names.has(name) == (rule.slots.get(name) is some(slot) and slot.is_required)
+  }
+}
+
+pub fn Checker.new(schema: Schema) -> Checker {
+  claim identical(result.schema, schema)
+
+  var required = Map<Place, List<Text>>()
+  for next, its_rule in schema.rules {
+    invariant every place, rule in schema.rules {
+      _rest.has(place) or (required.get(place) is some(names) and are_required(names, rule))
+    }
+
+    required[next] = required_names(its_rule)
+  }
+
+  Checker { schema, required }
+}
+
+fn required_names(rule: Rule) -> List<Text> {
+  claim are_required(result, rule)
+
+  rule.slots.keys().filter(name => rule.slots[name].is_required)
+}
 
 // Only `has` is held against a field that has no slot, so that it's reported once.
 fn forbids(rule: Rule, fact: Fact) -> Bool {
@@ -20,13 +54,13 @@ fn forbids(rule: Rule, fact: Fact) -> Bool {
   }
 }
 
-fn breaches(rule: Rule, fields: [Field]) -> List<Problem> {
+fn breaches(rule: Rule, required: [Text], fields: [Field]) -> List<Problem> {
+  proved require are_required(required, rule)
   claim result.is_empty() == rule.allows(fields)
 
   shown = facts_of(fields)
   forbidden = shown.keys().filter(fact => forbids(rule, fact))
-  missing =
-    rule.slots.keys().filter(name => rule.slots[name].is_required and not shown.has(:has(name)))
+  missing = required.filter(name => not shown.has(:has(name)))
 
   prove missing.is_empty()
     == every name, slot in rule.slots { not slot.is_required or shows(fields, :has(name)) }
@@ -56,20 +90,20 @@ proof fn allowed_by_facts(rule: Rule, fields: [Field]) {
   }
 }
 
-fn problems_of(schema: Schema, element: Element) -> List<Problem> {
-  claim result.is_empty() == schema.allows(element)
+fn Checker.problems_of(self, element: Element) -> List<Problem> {
+  claim result.is_empty() == @schema.allows(element)
 
-  if schema.rules.get(element.place) is some(rule) { return breaches(rule, element.fields) }
-  breaches(Rule {}, element.fields)
+  rule = @schema.rules.get(element.place) else return breaches(Rule {}, [], element.fields)
+  breaches(rule, @required[element.place], element.fields)
 }
 
 // An unexpected element is one finding, and what's inside it isn't looked at.
-pub fn findings(schema: Schema, document: Document) -> List<Finding> {
-  claim result.is_empty() == every element in document.elements { schema.allows(element) }
+pub fn Checker.findings(self, document: Document) -> List<Finding> {
+  claim result.is_empty() == every element in document.elements { @schema.allows(element) }
 
   var found = List<Finding>(), skipped = Set<Size>(), unexpected = Set<(Size, Text)>()
   for index, element in document.elements {
-    invariant found.is_empty() == every done in document.elements[..index] { schema.allows(done) }
+    invariant found.is_empty() == every done in document.elements[..index] { @schema.allows(done) }
     invariant if found.is_empty() { skipped.is_empty() and unexpected.is_empty() }
 
     if document.parent_of(index) is some(parent)
@@ -78,7 +112,7 @@ pub fn findings(schema: Schema, document: Document) -> List<Finding> {
       continue
     }
 
-    problems = problems_of(schema, element)
+    problems = @problems_of(element)
     found.append(problems.map(problem => Finding { element: index, problem }))
     for problem in problems {
       if problem is :forbidden(:has(name)) { unexpected.add((index, name)) }

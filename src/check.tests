@@ -21,7 +21,7 @@ fn problems(xml: Str) -> List<Problem> {
     (document_place.child("r"), Rule { slots: root_slots }),
   ])
 
-  findings(Schema { rules }, Document.parse(xml)).map(finding => finding.problem)
+  Checker(Schema { rules }).findings(Document.parse(xml)).map(finding => finding.problem)
 }
 
 test problems {

@@ -1,4 +1,4 @@
-import ./check
+import ./check { Checker }
 import ./elements { Document, document_place }
 
 fn learned(samples: [Str]) -> Schema {
@@ -26,7 +26,7 @@ test "one parent without a child makes it optional, even if every file has it" {
 test "the same name under another parent has its own rule" {
   schema = learned(["<r><a><n><x/></n></a><b><n/></b></r>"])
   swapped = Document.parse("<r><a><n/></a><b><n><x/></n></b></r>")
-  expect check.findings(schema, swapped).map(finding => finding.problem)
+  expect Checker(schema).findings(swapped).map(finding => finding.problem)
     == [:missing("x"), :forbidden(:has("x"))]
 }
 

@@ -7,9 +7,10 @@ import cli
 import io
 import printf
 import system
-import ./check { findings }
+import ./check { Checker }
 import ./inputs { Input }
 import ./messages { describe_finding, rare_report, share_of_files }
+import ./names { Namespaces }
 import ./rare { Percent }
 import ./reader { SchemaFile, read_schema }
 import ./survey { Survey }
@@ -116,15 +117,15 @@ fn load_schema(file: cli.File) -> SchemaFile {
   }
 }
 
-fn problems_in(delivery: Input, saved: SchemaFile) -> List<Text> {
+fn problems_in(delivery: Input, checker: Checker, names: Namespaces) -> List<Text> {
   // A file has no problems exactly if it could be loaded, and all of it keeps to the schema.
   claim result.is_empty()
     == any Input.load(input) returned loaded {
-      input == delivery and every element in loaded.elements { saved.schema.allows(element) }
+      input == delivery and every element in loaded.elements { checker.schema.allows(element) }
     }
 
   document = delivery.load() catch e { return [e.reason] }
-  findings(saved.schema, document).map(found => describe_finding(found, document, saved))
+  checker.findings(document).map(found => describe_finding(found, document, checker.schema, names))
 }
 
 fn check(schema_file: cli.File, operands: [cli.File]) -> u8 {
@@ -133,7 +134,8 @@ fn check(schema_file: cli.File, operands: [cli.File]) -> u8 {
   // It looks at every file, and exits with 0 exactly if none has a problem.
   claim if succeeds {
     any find_inputs returned found {
-      problems_in.calls.size == found.size and every file in found { problems_in(file, _) called }
+      problems_in.calls.size == found.size
+        and every file in found { problems_in(file, _, _) called }
     }
   }
 
@@ -141,14 +143,20 @@ fn check(schema_file: cli.File, operands: [cli.File]) -> u8 {
     (result == 0) == every problems_in returned listed { listed.is_empty() }
   }
 
+  // Each file is held to the schema that was read.
+  claim before problems_in(_, used, _) {
+    last load_schema returned loaded and identical(used.schema, loaded.schema)
+  }
+
   saved = load_schema(schema_file)
+  checker = Checker(saved.schema)
   deliveries = find_inputs(operands)
   var passed = 0
   for at, delivery in deliveries {
     invariant problems_in.calls.size == at
-    invariant every done in deliveries[..at] { problems_in(done, _) called }
+    invariant every done in deliveries[..at] { problems_in(done, _, _) called }
 
-    problems = problems_in(delivery, saved)
+    problems = problems_in(delivery, checker, saved.namespaces)
     for problem in problems { print_line("{delivery.name}: {problem}") }
     if problems.is_empty() { passed += 1 }
   }

@@ -4,7 +4,7 @@ import ./elements { Document }
 import ./examples { excerpt }
 import ./names { Namespaces }
 import ./rare { Percent, Rarity, is_rare, rarities }
-import ./reader { SchemaFile }
+import ./schema { Schema }
 import ./survey { Learned, Survey }
 import ./writer { heading, kind_list }
 
@@ -12,8 +12,12 @@ pub fn share_of_files(part: Int, whole: Int) -> Text {
   "{part.with_commas()} of {whole.with_commas()} {if whole == 1 { "file" } else { "files" }}"
 }
 
-pub fn describe_finding(finding: Finding, document: Document, saved: SchemaFile) -> Text {
-  names = saved.namespaces
+pub fn describe_finding(
+  finding: Finding,
+  document: Document,
+  schema: Schema,
+  names: Namespaces,
+) -> Text {
   element = document.elements[finding.element]
   what = match finding.problem {
     :missing(name) => "{names.spell(name)} is missing"
@@ -25,7 +29,7 @@ pub fn describe_finding(finding: Finding, document: Document, saved: SchemaFile)
       culprit = element.fields.first_where(field => field.name == name and field.kind == kind)
         else panic("a forbidden fact is one that the element shows")
       found = if kind == :empty { "empty" } else { "{kind.name} {excerpt(culprit.value)}" }
-      listed = saved.schema.rules[element.place].slots[name].kinds
+      listed = schema.rules[element.place].slots[name].kinds
       "{names.spell(name)} is {found}, not {kind_list(listed)}"
     }
   }

@@ -1,5 +1,5 @@
 import random
-import ./check { findings }
+import ./check { Checker }
 import ./elements { Document }
 
 test "a schema that was edited by hand is read" {
@@ -207,7 +207,7 @@ test "an edited schema passes just the deliveries that README.md says" (seed: u6
   for _ in 0..20 {
     roots = draw_items(edit rng, blocks, "document", 0)
     root = roots.first_where(item => not item.name.starts_with("@")) else continue
-    found = findings(saved.schema, Document.parse(root.xml(default_uri)))
+    found = Checker(saved.schema).findings(Document.parse(root.xml(default_uri)))
     expect found.is_empty() == obeys(blocks, "document", [root])
   }
 }

@@ -1,5 +1,5 @@
 import random
-import ./check
+import ./check { Checker }
 
 fn text_from(samples: [Text]) -> Text {
   var survey = Survey()
@@ -70,7 +70,7 @@ test "every sample passes the schema that's read from the text" (seed: u64) {
   samples = random_samples(edit rng)
   saved = read_schema(text_from(samples))
   for xml in samples {
-    expect check.findings(saved.schema, Document.parse(xml)) == []
+    expect Checker(saved.schema).findings(Document.parse(xml)) == []
   }
 }
 
@@ -88,5 +88,5 @@ test "wherever a sample has a character, the text is safe to show and the sample
     .replace("%", "&#{code};")
   text = text_from([xml])
   expect text.char_list().all(char => char == '\n' or not char.is_unsafe_to_print())
-  expect check.findings(read_schema(text).schema, Document.parse(xml)) == []
+  expect Checker(read_schema(text).schema).findings(Document.parse(xml)) == []
 }
