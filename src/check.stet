@@ -62,8 +62,6 @@ fn breaches(rule: Rule, required: [Text], fields: [Field]) -> List<Problem> {
   forbidden = shown.keys().filter(fact => forbids(rule, fact))
   missing = required.filter(name => not shown.has(:has(name)))
 
-  prove missing.is_empty()
-    == every name, slot in rule.slots { not slot.is_required or shows(fields, :has(name)) }
   proof allowed_by_facts(rule, fields)
 
   forbidden.map(fact => Problem.forbidden(fact)) + missing.map(name => Problem.missing(name))

@@ -149,16 +149,6 @@ fn add_tallies(edit tallies: Map<Place, Tally>, more: Map<Place, Tally>) {
 pub proof fn order_leaves_no_trace(a: Counts, b: Counts, place: Place) {
   require is_permutation(a.seen, b.seen)
   claim a.tallies.get(place) == b.tallies.get(place)
-
-  if a.tallies.get(place) is some(left) and b.tallies.get(place) is some(right) {
-    same_counts_are_equal(left, right)
-  }
-}
-
-proof fn same_counts_are_equal(a: Tally, b: Tally) {
-  require a.is_positive(), b.is_positive(), a.total == b.total
-  require every fact: Fact { a.count(fact) == b.count(fact) }
-  claim a == b
 }
 
 // The counts say which facts some of a place's elements showed, and which all of them did.

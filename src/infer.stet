@@ -208,17 +208,6 @@ proof fn fitting_rule_allows(rule: Rule, tally: Tally, fields: [Field]) {
   }
 
   claim rule.allows(fields)
-
-  prove every name, slot in rule.slots {
-    (slot.may_repeat or not shows(fields, :repeats(name)))
-      and (not slot.is_required or shows(fields, :has(name)))
-  }
-
-  prove every i in 1..fields.size {
-    if is_ordered_pair(fields[i - 1].name, fields[i].name) {
-      tally.by_fact.has(:precedes(fields[i - 1].name, fields[i].name))
-    }
-  }
 }
 
 proof fn fits_equal_tally(rule: Rule, a: Tally, b: Tally) {

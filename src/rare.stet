@@ -138,8 +138,6 @@ fn rare_fields(place: Place, rule: Rule, survey: Survey, limit: Percent) -> List
   seen = survey.sightings[place]
   var found = List<Rarity>()
   for name, slot in rule.slots {
-    invariant every rarity in found { rarity.is_true_of(survey.samples, limit) }
-
     // The fields that are done stay covered as the list grows.
     invariant every done, its in rule.slots {
       _rest.has(done) or covers(found, survey.samples, place, done, its.kinds, limit)
@@ -195,7 +193,6 @@ fn rare_shapes_of(
   }
 
   prove candidates[0] == :repeats(name)
-  prove every kind in odd_kinds { candidates.has(:holds(name, kind)) }
   prove every kind in kinds {
     usual_kinds.has(kind) == not is_rare_in(samples, place, :forbidden(:holds(name, kind)), limit)
   }

@@ -176,17 +176,16 @@ pub fn Sightings.count_having_both(self, first: Str, second: Str) -> Int {
   spec are_sorted = files.is_sorted() and others.is_sorted()
   var count = 0, at = 0
   for index, file in files {
+    // The count is right so far, and `at` hasn't passed anything that a later file could match.
     invariant if are_sorted { count == files[..index].count(done => others.has(done)) }
     invariant if are_sorted and at > 0 { index > 0 and others[at - 1] < files[index - 1] }
 
     while at < others.size and others[at] < file {
-      invariant at <= others.size
       invariant if are_sorted and at > 0 { others[at - 1] < file }
 
       at += 1
     }
 
-    prove if are_sorted { others.has(file) == (others.get(at) == file) }
     if others.get(at) == file { count += 1 }
   }
 
