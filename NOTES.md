@@ -1,24 +1,9 @@
 # Notes
 
 ## Open questions
-- **Is `name` in `customer` the same element as `name` in `item`?** The spec says "for every
-  element". Here an element is known by its own name and its parent's, so those two get separate
-  rules, and an element that nests in itself still gets a finite schema.
-- **How rare is rare?** The spec gives no number. Here it's at most 5% of the files that could have
-  shown the shape.
-- **Should a rare shape pass `check`?** It's often a mistake, but every sample has to pass, so the
-  schema allows it. To forbid it, mend or remove those files and learn again, or edit the schema.
-- **Should a file that has two names count twice?** It does now, unless both are spelled the same
-  way. So a link `latest.xml` to the one odd file of 20, or `learn . 29.xml`, makes that 2 of 21,
-  and it's no longer rare. Counting it once would leave one of its names out of the report.
-- **Should `check` enforce an order that no sample showed?** If `a` and `b` were never seen
-  together, they're put in order by name, and a delivery with `b a` fails. Allowing both orders
-  would take an `any order` group, which also lets in orders that the samples rule out.
-- **Should every `any order` that hangs on a few files be reported?** Now an order is only rare
-  among the files that have both children, and only neighbors are compared. So among 300 files with
-  `a b` and 300 with `b c`, one with `b c a` frees the order of all three, and isn't listed. Nor is
-  one `b a` beside ten `a b`, however many files have just one of them. Listing those would also
-  blame children that are seldom together and really have no order.
+- **Is a rare order one of a field's "other shapes", which its codes follow?** Here it isn't, since
+  it's about two children. Among equal counts, a block's orders come after all of its fields' shapes
+  and codes.
 
 ## Rules that must always hold
 1. Every sample used for learning passes the resulting schema.
@@ -27,8 +12,20 @@
 4. A delivery passes only if it keeps to all that the schema says.
 5. A rare shape is listed with exactly the files that have it.
 6. No sample is overwritten, and none that can't be read is left out without my being told.
+7. A learned list has exactly the codes that the samples had.
+8. A value never passes `check` unless its line has that code, or a kind that takes it.
+9. A rare code is listed with exactly the files that have it.
+10. The values of fields that can't get a list, such as ids, don't pile up in memory.
 
 ## Other rules
+- An element is known by its own name and its parent's, so `name` in `customer` and `name` in `item`
+  get separate rules.
+- A rare shape or code passes `check`. To forbid it, mend or remove those files and learn again, or
+  edit the schema.
+- A file that has two names, as through a link, counts twice unless both are spelled the same way.
+- Children that were never seen together are put in order by name, and `check` enforces that order.
+- An order is only rare among the files that have both children, and only neighbors are compared. So
+  an `any order` may hang on a few files that aren't listed.
 - A sample that can't be read or isn't well-formed is named and left out, and the schema is still
   saved. If no sample is usable, or an operand doesn't exist, the old schema stays.
 - A schema can't be saved over any file that begins like XML, since `learn -o *` would otherwise
@@ -49,11 +46,11 @@
 - Children that alternate, as in a b a b, are in an `any order` group, which is written in the order
   that seems most usual. A rare child between two others can sway that.
 - Names are compared by namespace and not by prefix. The commonest root's namespace is the default.
-- Examples are real values from the samples, cut to 30 bytes, so a schema is as confidential as they
-  are.
+- Examples are real values from the samples, cut to 30 bytes, and codes are whole ones, so a schema
+  is as confidential as the samples are.
 - A rare shape is a child, attribute or root that appears, one that's missing or repeated, a kind of
-  value, or a child that's out of its usual order. Those with the fewest files are listed first, and
-  they don't change the exit code. `--rare 0` lists none.
+  value, a code, or a child that's out of its usual order. Those with the fewest files are listed
+  first, and they don't change the exit code. `--rare 0` lists none.
 - Rarity counts files and not elements, out of those that have the parent, the field or both
   children. So at 5% it takes 20 such files for anything to be rare.
 - A kind isn't listed as rare if it would pass as a usual one, as an integer does among decimals.
@@ -62,3 +59,12 @@
   is listed for x and not for its order. A rare few such files don't stop one with b a from being
   listed.
 - `check` reports an unexpected element once, and nothing inside it.
+- The root's own text is a field of the `document` block, so it can get a list of codes too.
+- If several `--code` names match nothing, all of them are named. One with a prefix never matches.
+- A code that isn't listed because its kind is still counts toward the tail of the other codes.
+- The report and `check`'s messages spell a code as the schema does: whole, with `\u` escapes for
+  what could control a terminal. A wrong value is cut to 30 bytes, so two long ones may look alike.
+- `check` reports a parent's wrong values where each first occurs, among its other problems.
+- A code that's written twice on a line counts once.
+- The whitespace that can't be around a code is what's ignored around a value: spaces, tabs, line
+  breaks and form feeds. A no-break space is part of the code.
