@@ -6,7 +6,7 @@ import ./names { Namespaces }
 import ./rare { Percent, Rarity, is_rare, rarities }
 import ./schema { Schema }
 import ./survey { Learned, Survey }
-import ./writer { heading, kind_list }
+import ./writer { choice_list, heading }
 
 pub fn share_of_files(part: Int, whole: Int) -> Text {
   "{part.with_commas()} of {whole.with_commas()} {if whole == 1 { "file" } else { "files" }}"
@@ -30,7 +30,7 @@ pub fn describe_finding(
         else panic("a forbidden fact is one that the element shows")
       found = if kind == :empty { "empty" } else { "{kind.name} {excerpt(culprit.value)}" }
       listed = schema.rules[element.place].slots[name].kinds
-      "{names.spell(name)} is {found}, not {kind_list(listed)}"
+      "{names.spell(name)} is {found}, not {choice_list(listed, [])}"
     }
   }
 

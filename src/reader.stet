@@ -17,6 +17,9 @@ pub table Mistake    | message: Str {
   bad_name           | "this name is malformed, or its prefix isn't declared"
   repeated_name      | "this name is already in the block"
   bad_kind           | "the kinds are empty, boolean, integer, decimal, date, time, datetime and text"
+  bad_code           | `a code is one JSON string, such as "EUR"`
+  empty_code         | "a code can't be empty, but the kind `empty` allows that"
+  padded_code        | "a code can't have whitespace around its value"
   unclosed_group     | "the `any order` before this hasn't been closed"
   unopened_group     | "there's no `any order` to close"
   no_document        | "the schema ends without a document block"
@@ -46,7 +49,7 @@ fn Reader.add_line(edit self, line: Str) {
   // A URI may have a # in it, so these lines can't end with a comment.
   if line.strip_prefix("namespace ") is some(rest) { return @declare(rest.trim()) }
 
-  content = line.cut('#').0.trim_end()
+  content = split_unquoted(line, '#')[0].trim_end()
   if content.is_empty() { return }
   if content[0].is_space() { @add_to_block(content) } else { @start_block(content) }
 }
@@ -103,10 +106,12 @@ fn Reader.add_to_block(edit self, content: Str) {
       name = @resolve(spelled)
       edit slots = @file.schema.rules[place].slots
       if slots.has(name) { fail Mistake.repeated_name }
+      (kinds, codes) = parse_choices(content.trim_start().trim_prefix(words[0]))
       slots[name] = Slot {
         is_required: mark is "" | "+",
         may_repeat: mark is "+" | "*",
-        kinds: parse_kinds(words[1..].join(" ")),
+        kinds,
+        codes,
         step: @group else position,
       }
     }
@@ -118,7 +123,43 @@ fn split_mark(label: Str) -> (Str, Str) {
   if last is "?" | "+" | "*" { (label.trim_suffix(last), last) } else { (label, "") }
 }
 
-fn parse_kinds(text: Str) -> List<Kind> {
-  if text.is_empty() { return [:empty] }
-  text.split('|').map(name => Kind.from_name(name.trim()) else fail Mistake.bad_kind)
+fn parse_choices(text: Str) -> (List<Kind>, Set<Text>) {
+  if text.is_empty() { return ([:empty], Set()) }
+
+  var kinds = List<Kind>(), codes = Set<Text>()
+  for part in split_unquoted(text, '|') {
+    choice = part.trim()
+    if choice.starts_with(`"`) {
+      codes.add(parse_code(choice))
+    } else {
+      kinds.push(Kind.from_name(choice) else fail Mistake.bad_kind)
+    }
+  }
+
+  (kinds, codes)
+}
+
+fn parse_code(quoted: Str) -> Text {
+  // The other decoders would take half a surrogate pair for U+FFFD, and so let that value pass.
+  code = json.decode_strict<Text>(quoted) catch _ { fail Mistake.bad_code }
+  if code.is_empty() { fail Mistake.empty_code }
+  if code != code.trim() { fail Mistake.padded_code }
+  code
+}
+
+// Splits at each separator that isn't inside a JSON string.
+fn split_unquoted(text: Str, separator: u8) -> List<Str> {
+  var parts = List<Str>(), start = 0, is_quoted = false, is_escaped = false
+  for at, byte in text.bytes {
+    if byte == separator and not is_quoted {
+      parts.push(text[start..at])
+      start = at + 1
+    }
+
+    if byte == '"' and not is_escaped { is_quoted = not is_quoted }
+    is_escaped = is_quoted and byte == '\\' and not is_escaped
+  }
+
+  parts.push(text[start..])
+  parts
 }

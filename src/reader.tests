@@ -45,6 +45,47 @@ test mistake_in {
   "document\n  }"                            => (2, :unopened_group)
 }
 
+fn choices_in(text: Str) -> (List<Kind>, List<Text>) {
+  slot = read_schema("document\n  a  {text}").schema.rules[document_place].slots["a"]
+  (slot.kinds, slot.codes.keys())
+}
+
+test choices_in {
+  `"b" | "a" | "b"`             => ([], ["b", "a"])
+  `"n/a"|integer |"text"|empty` => ([:integer, :empty], ["n/a", "text"])
+  `"x  # | y" # or "z"`         => ([], ["x  # | y"])
+  `"\"#" | "\\" | "\\\"|"# "`   => ([], [`"#`, `\`, `\"|`])
+  `"\u00e9\n\ud83d\ude00"`      => ([], ["é\n\u{1f600}"])
+  `"\u00a0"`                    => ([], ["\u{a0}"])
+  `text  # 5" wide | "x"`       => ([:text], [])
+  `# "x"`                       => ([:empty], [])
+}
+
+fn mistake_in_choices(text: Str) -> (Int, Mistake)? { mistake_in("document\n  a  {text}\n  b") }
+
+test mistake_in_choices {
+  `"EUR`           => (2, :bad_code)
+  `"EUR\" # x`     => (2, :bad_code)
+  `"EUR" "USD"`    => (2, :bad_code)
+  `"EUR" text`     => (2, :bad_code)
+  `"\x"`           => (2, :bad_code)
+  `"\ud800"`       => (2, :bad_code)
+  "\"a\tb\""       => (2, :bad_code)
+  `""`             => (2, :empty_code)
+  `" "`            => (2, :padded_code)
+  `"EUR" | " USD"` => (2, :padded_code)
+  `"EUR\n"`        => (2, :padded_code)
+  `"EUR" |`        => (2, :bad_kind)
+  `text "EUR"`     => (2, :bad_kind)
+  `'EUR'`          => (2, :bad_kind)
+}
+
+test "a damaged list is read or refused, and never panics" (position: u16, patch: Text) {
+  letters = `"a#" | date | "\"|\u00e9\\" # "b"`
+  at = Int(position) % letters.size
+  _ = mistake_in_choices(letters[..at] + patch + letters[at + 1..])
+}
+
 test "damaged text is read or refused, and never panics" (position: u16, patch: Text) {
   letters = "namespace p \"u\"\ndocument\n r\n/r\n @p:k? date | empty\n any order \{\n a+\n }\n"
   at = Int(position) % letters.size

@@ -3,8 +3,15 @@ import ./elements { Element, Field, Place, is_attribute }
 import ./kinds { Kind, accepts }
 
 // What a rule says about one attribute or child. Children come in the order of their steps, and
-// those that share a step may come in any order.
-pub data Slot { is_required: Bool, may_repeat: Bool, kinds: List<Kind>, step: Int }
+// those that share a step may come in any order. `codes` are the values that pass whatever their
+// kind, in the order in which they're written.
+pub data Slot {
+  is_required: Bool,
+  may_repeat: Bool,
+  kinds: List<Kind>,
+  codes: Set<Text> = Set(),
+  step: Int,
+}
 
 pub fn Slot.takes(self, found: Kind) -> Bool {
   // The checker and `allows` both call this, so it has a claim of its own.

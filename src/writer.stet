@@ -32,19 +32,25 @@ pub fn heading(place: Place, namespaces: Namespaces) -> Text {
   "{parent}/{namespaces.spell(place.name)}"
 }
 
-pub fn kind_list(kinds: [Kind]) -> Text { kinds.map(kind => kind.name).join(" | ") }
+// `codes` are already worded.
+pub fn choice_list(kinds: [Kind], codes: [Text]) -> Text {
+  (kinds.map(kind => "{kind.name}") + codes).join(" | ")
+}
 
 fn declarations(namespaces: Namespaces) -> Text {
   var text = ""
-  if namespaces.default_uri != "" { text.add("namespace {quote_uri(namespaces.default_uri)}\n") }
-  for uri, prefix in namespaces.prefixes { text.add("namespace {prefix} {quote_uri(uri)}\n") }
+  if namespaces.default_uri != "" {
+    text.add("namespace {quote_whole(namespaces.default_uri)}\n")
+  }
+
+  for uri, prefix in namespaces.prefixes { text.add("namespace {prefix} {quote_whole(uri)}\n") }
   text
 }
 
 // JSON leaves some characters alone that would control a terminal, so those are escaped too.
-fn quote_uri(uri: Str) -> Text {
+pub fn quote_whole(text: Str) -> Text {
   var quoted = ""
-  for char in json.quote(uri).chars {
+  for char in json.quote(text).chars {
     if char.is_unsafe_to_print() {
       for unit in "{char}".to_utf16() { quoted.add("\\u{unit.hex(4)}") }
     } else {
@@ -68,7 +74,7 @@ fn reading_order(schema: Schema) -> List<Place> {
   visited.keys()
 }
 
-data Line { label: Text, kinds: Text = "", comment: Text = "" }
+data Line { label: Text, choices: Text = "", comment: Text = "" }
 
 fn block(rule: Rule, namespaces: Namespaces, comment: fn(Str) -> Text) -> Text {
   var lines = List<Line>()
@@ -80,7 +86,7 @@ fn block(rule: Rule, namespaces: Namespaces, comment: fn(Str) -> Text) -> Text {
     for MapEntry { key: name, value: slot } in step {
       lines.push(Line {
         label: "{indent}{namespaces.spell(name)}{mark(slot.is_required, slot.may_repeat)}",
-        kinds: shown_kinds(name, slot),
+        choices: shown_choices(name, slot),
         comment: comment(name),
       })
     }
@@ -99,17 +105,21 @@ table mark(is_required: Bool, may_repeat: Bool) -> Str {
 }
 
 // A child that never has text of its own, as most containers don't, lists no kinds.
-fn shown_kinds(name: Str, slot: Slot) -> Text {
-  if slot.kinds == [:empty] and not is_attribute(name) { "" } else { kind_list(slot.kinds) }
+fn shown_choices(name: Str, slot: Slot) -> Text {
+  if slot.kinds == [:empty] and slot.codes.is_empty() and not is_attribute(name) { return "" }
+  choice_list(slot.kinds, slot.codes.map(code => quote_whole(code)))
 }
 
 fn aligned(lines: [Line]) -> Text {
   label_width = column_width(lines.map(line => line.label))
-  kinds_width = column_width(lines.map(line => line.kinds))
+  choices_width = column_width(lines.map(line => line.choices))
   var text = ""
   for line in lines {
     var row = line.label.pad_end(label_width)
-    if kinds_width > 0 or line.kinds != "" { row.add("  {line.kinds.pad_end(kinds_width)}") }
+    if choices_width > 0 or line.choices != "" {
+      row.add("  {line.choices.pad_end(choices_width)}")
+    }
+
     if line.comment != "" { row.add("  # {line.comment}") }
     text.add("{row.trim_end()}\n")
   }

@@ -1,6 +1,7 @@
 import ./counts { Counts }
 import ./elements { Document }
 import ./infer { infer }
+import ./reader { read_schema }
 
 fn written(samples: [Str], namespaces: Namespaces = Namespaces {}) -> Text {
   var counts = Counts()
@@ -47,4 +48,17 @@ test "namespaces are declared at the top" {
     /r
       b:x
     """
+}
+
+test "any code is written safely, and read back whole" (middle: Text, may_be_empty: Bool) {
+  odd = [`"`, `\`, "#", " | ", "\n", "\r", "\u{7f}", "\u{9b}", "\u{2028}", "\u{202e}", "\u{e0041}"]
+  codes = Set.of(odd.map(piece => "<{piece}{middle}{piece}>"))
+  kinds: List<Kind> = if may_be_empty { [:empty] } else { [] }
+  slot = Slot { is_required: true, may_repeat: false, kinds, codes, step: 0 }
+  rule = Rule { slots: Map.of_pairs([("r", slot)]) }
+  schema = Schema { rules: Map.of_pairs([(document_place, rule)]) }
+
+  text = write(schema, Namespaces {}, (_, _) => `a "remark`)
+  expect text.char_list().all(char => char == '\n' or not char.is_unsafe_to_print())
+  expect read_schema(text).schema == schema
 }
