@@ -1,9 +1,12 @@
 // Finds where a document breaks a schema.
 import ./elements { Document, Element, Field, Place }
-import ./facts { Fact, facts_of, shows }
-import ./schema { Rule, Schema }
+import ./facts { Fact, is_ordered_pair }
+import ./schema { Rule, Schema, Slot }
 
-pub type Problem = forbidden(Fact) | missing(name: Text)
+pub type Problem =
+  | forbidden(Fact)
+  | missing(name: Text)
+  | unlisted(name: Text, value: Text)  // A wrong value, on a line that has codes.
 
 // `element` is an index into the document's elements.
 pub data Finding { element: Size, problem: Problem }
@@ -42,50 +45,42 @@ fn required_names(rule: Rule) -> List<Text> {
   rule.slots.keys().filter(name => rule.slots[name].is_required)
 }
 
-// Only `has` is held against a field that has no slot, so that it's reported once.
-fn forbids(rule: Rule, fact: Fact) -> Bool {
-  match fact {
-    :has(name) => not rule.slots.has(name)
-    :repeats(name) => rule.slots.get(name) is some(slot) and not slot.may_repeat
-    :holds(name, kind) => rule.slots.get(name) is some(slot) and not slot.takes(kind)
-    :precedes(first, second) => rule.slots.get(first) is some(earlier)
-      and rule.slots.get(second) is some(later)
-      and earlier.step > later.step
-  }
-}
-
 fn breaches(rule: Rule, required: [Text], fields: [Field]) -> List<Problem> {
   proved require are_required(required, rule)
   claim result.is_empty() == rule.allows(fields)
 
-  shown = facts_of(fields)
-  forbidden = shown.keys().filter(fact => forbids(rule, fact))
-  missing = required.filter(name => not shown.has(:has(name)))
+  var found = Set<Problem>(), names = Set<Text>()
+  for at, field in fields {
+    is_first = names.add(field.name)
 
-  proof allowed_by_facts(rule, fields)
+    // Nothing else is held against a field that has no slot, so that it's reported once.
+    slot = rule.slots.get(field.name) else {
+      found.add(:forbidden(:has(field.name)))
+      continue
+    }
 
-  forbidden.map(fact => Problem.forbidden(fact)) + missing.map(name => Problem.missing(name))
+    if not (is_first or slot.may_repeat) { found.add(:forbidden(:repeats(field.name))) }
+    if not slot.admits(field) { found.add(wrong_value(slot, field)) }
+    if at > 0 and is_backward(rule, fields[at - 1].name, field.name) {
+      found.add(:forbidden(:precedes(fields[at - 1].name, field.name)))
+    }
+  }
+
+  missing = required.filter(name => not names.has(name))
+  found.keys() + missing.map(name => Problem.missing(name))
 }
 
-proof fn allowed_by_facts(rule: Rule, fields: [Field]) {
-  spec none_forbidden = every fact: Fact { not (shows(fields, fact) and forbids(rule, fact)) }
-  spec none_missing = every name, slot in rule.slots {
-    not slot.is_required or shows(fields, :has(name))
-  }
+// A line with codes has a problem for each different wrong value, and others for each wrong kind.
+fn wrong_value(slot: Slot, field: Field) -> Problem {
+  if slot.codes.is_empty() { return :forbidden(:holds(field.name, field.kind)) }
+  :unlisted(field.name, field.value)
+}
 
-  claim rule.allows(fields) == (none_forbidden and none_missing)
-
-  if none_forbidden {
-    prove every field in fields {
-      not forbids(rule, :has(field.name)) and not forbids(rule, :holds(field.name, field.kind))
-    }
-
-    prove every name, slot in rule.slots { slot.may_repeat or not shows(fields, :repeats(name)) }
-    prove every i in 1..fields.size {
-      not (shows(fields, :precedes(fields[i - 1].name, fields[i].name))
-        and forbids(rule, :precedes(fields[i - 1].name, fields[i].name)))
-    }
-  }
+fn is_backward(rule: Rule, first: Str, second: Str) -> Bool {
+  is_ordered_pair(first, second)
+    and rule.slots.get(first) is some(earlier)
+    and rule.slots.get(second) is some(later)
+    and earlier.step > later.step
 }
 
 fn Checker.problems_of(self, element: Element) -> List<Problem> {

@@ -1,5 +1,5 @@
-// What can be said about one element's fields. Learning counts these facts, and checking asks
-// whether a rule permits each of them.
+// What can be said about one element's fields. Learning counts these facts, and checking reports
+// those that a rule forbids.
 import ./elements { Element, Field, Place, is_attribute }
 import ./kinds { Kind }
 

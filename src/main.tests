@@ -216,3 +216,58 @@ test "rare shapes are listed with their files, and still pass" with scenarios {
     expect run_command("learn pile -o schema --rare 50").exit_code == 2
   })
 }
+
+const schema_with_codes = """
+  document
+    o
+  /o
+    @k?  "a" | "b" | "c" | "d" | "e" | "f" | "g" | "h" | "i" | "j" | "k" | empty
+    q*   "n/a" | integer  # or "none"
+    c*   "7" | "x  # | y"
+
+  """
+
+test "a value has to pass as a kind, or be a code exactly" with scenarios {
+  with_samples(() => {
+    write_file("schema", schema_with_codes)
+    write_file("good.xml", `<o k=""><q>07</q><q>n/a</q><c>7</c><c>x  # | y</c></o>`)
+    write_file("bad.xml", `<o k="z"><q>none</q><q>N/A</q><q>none</q><c>07</c></o>`)
+    stdout = """
+      bad.xml: /o: @k is text "z", not empty | one of 11 codes
+      bad.xml: /o: q is text "none", not integer | "n/a"
+      bad.xml: /o: q is text "N/A", not integer | "n/a"
+      bad.xml: /o: c is integer "07", not "7" | "x  # | y"
+      1 of 2 files passed.
+
+      """
+
+    expect run_command("check schema bad.xml good.xml") == CommandResult { exit_code: 1, stdout }
+  })
+}
+
+test "wrong values are reported in order, and by kind on a line with no codes" with scenarios {
+  with_samples(() => {
+    ten = `"j" | "i" | "h" | "g" | "f" | "e" | "d" | "c" | "b" | "\u202e"`
+    write_file("schema", "document\n o\n/o\n i+\no/i\n n* integer\n c {ten} | time | date\n")
+    write_file("x", "<o><i><c>x</c><c/><n>a</n><n>b</n><c>y</c></i><i><c>x</c></i></o>")
+    expect run_command("check schema x").stdout == """
+      x: /o/i: c is text "x", not time | date | {ten}
+      x: /o/i: c is repeated
+      x: /o/i: c is empty, not time | date | {ten}
+      x: /o/i: n is text "a", not integer
+      x: /o/i: c comes before n
+      x: /o/i: c is text "y", not time | date | {ten}
+      x: /o/i[2]: c is text "x", not time | date | {ten}
+      0 of 1 file passed.
+
+      """
+  })
+}
+
+test "a mistaken code is reported by its line" with scenarios {
+  with_samples(() => {
+    write_file("schema", "document\n  o\n/o\n  c  \"EUR\" | \" USD\"\n")
+    expect run_command("check schema in")
+      == refusal("schema: line 4: a code can't have whitespace around its value")
+  })
+}

@@ -2,11 +2,14 @@
 import ./check { Finding }
 import ./elements { Document }
 import ./examples { excerpt }
+import ./kinds { kind_of }
 import ./names { Namespaces }
 import ./rare { Percent, Rarity, is_rare, rarities }
-import ./schema { Schema }
+import ./schema { Schema, Slot }
 import ./survey { Learned, Survey }
-import ./writer { choice_list, heading }
+import ./writer { choice_list, heading, quote_whole }
+
+const most_codes_shown = 10
 
 pub fn share_of_files(part: Int, whole: Int) -> Text {
   "{part.with_commas()} of {whole.with_commas()} {if whole == 1 { "file" } else { "files" }}"
@@ -28,13 +31,24 @@ pub fn describe_finding(
     :forbidden(:holds(name, kind)) => {
       culprit = element.fields.first_where(field => field.name == name and field.kind == kind)
         else panic("a forbidden fact is one that the element shows")
-      found = if kind == :empty { "empty" } else { "{kind.name} {excerpt(culprit.value)}" }
-      listed = schema.rules[element.place].slots[name].kinds
-      "{names.spell(name)} is {found}, not {choice_list(listed, [])}"
+      "{names.spell(name)} is {mismatch(culprit.value, schema.rules[element.place].slots[name])}"
     }
+    :unlisted(name, value) =>
+      "{names.spell(name)} is {mismatch(value, schema.rules[element.place].slots[name])}"
   }
 
   "{document.path(finding.element, name => names.spell(name))}: {what}"
+}
+
+fn mismatch(value: Str, slot: Slot) -> Text {
+  found = if value.is_empty() { "empty" } else { "{kind_of(value).name} {excerpt(value)}" }
+  codes: List<Text> = if slot.codes.size > most_codes_shown {
+    ["one of {slot.codes.size.with_commas()} codes"]
+  } else {
+    slot.codes.map(code => quote_whole(code))
+  }
+
+  "{found}, not {choice_list(slot.kinds, codes)}"
 }
 
 // Returns the lines of the report on rare shapes.
@@ -70,6 +84,7 @@ fn describe_rarity(rarity: Rarity, survey: Survey, names: Namespaces) -> Text {
       values = survey.examples.quoted(rarity.place, name, [kind])
       "{names.spell(name)} is {kind.name}, e.g. {values.join(", ")}"
     }
+    :unlisted(name, code) => "{names.spell(name)} is {quote_whole(code)}"
   }
 
   "{heading(rarity.place, names)}: {what}"

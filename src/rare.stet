@@ -8,7 +8,7 @@ import ./facts { Fact }
 import ./kinds { Kind, accepts }
 import ./order { Link, Member, arrange, cycles_in_order }
 import ./schema { Rule, Schema }
-import ./sightings { Sightings, files_at, files_lacking, files_showing }
+import ./sightings { Sightings, files_at, files_lacking, files_showing, files_with_code }
 import ./survey { Survey }
 
 // Half the files or more can't be the exception.
@@ -28,6 +28,7 @@ spec fn files_having(samples: [Document], place: Place, shape: Problem) -> [Int]
   match shape {
     :missing(name) => files_lacking(samples, place, name)
     :forbidden(fact) => files_showing(samples, place, fact)
+    :unlisted(name, code) => files_with_code(samples, place, name, code)
   }
 }
 
@@ -35,7 +36,7 @@ spec fn files_having(samples: [Document], place: Place, shape: Problem) -> [Int]
 spec fn chances(samples: [Document], place: Place, shape: Problem) -> Int {
   match shape {
     :missing(_) | :forbidden(:has(_)) => files_at(samples, place).size
-    :forbidden(:repeats(name)) | :forbidden(:holds(name, _)) =>
+    :forbidden(:repeats(name)) | :forbidden(:holds(name, _)) | :unlisted(name, _) =>
       files_showing(samples, place, :has(name)).size
     :forbidden(:precedes(first, second)) => files_showing(samples, place, :has(first))
       .count(file => files_showing(samples, place, :has(second)).has(file))

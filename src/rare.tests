@@ -175,6 +175,7 @@ fn Parent.has_shape(self, shape: Problem) -> Bool {
     :forbidden(:repeats(name)) => @names.count(other => other == name) > 1
     :forbidden(:holds(name, kind)) => indexes.any(at => @names[at] == name and @kinds[at] == kind)
     :forbidden(:precedes(first, second)) => @names.join("").contains(first + second)
+    :unlisted(name, code) => indexes.any(at => @names[at] == name and value_of(@kinds[at]) == code)
   }
 }
 
@@ -182,7 +183,7 @@ fn Parent.has_shape(self, shape: Problem) -> Bool {
 fn search(files: [List<Parent>], tag: Str, shape: Problem) -> Rarity {
   needed: List<Text> = match shape {
     :missing(_) | :forbidden(:has(_)) => []
-    :forbidden(:repeats(name)) | :forbidden(:holds(name, _)) => [name]
+    :forbidden(:repeats(name)) | :forbidden(:holds(name, _)) | :unlisted(name, _) => [name]
     :forbidden(:precedes(first, second)) => [first, second]
   }
 

@@ -96,7 +96,7 @@ test "damaged text is read or refused, and never panics" (position: u16, patch: 
 // there. It shares no code with the reader or the checker.
 
 // Lines with the same `group` are in one `any order`.
-data Line { name: Text, mark: Text, kinds: List<Text>, group: Int }
+data Line { name: Text, mark: Text, kinds: List<Text>, codes: List<Value>, group: Int }
 
 // The lines under each heading.
 type Blocks = Map<Text, List<Line>>
@@ -110,6 +110,9 @@ table Value | xml: Str           | passes_as: Str {
   time      | "09:30"            | "time text"
   datetime  | "2026-12-31T09:30" | "datetime text"
   text      | "n/a"              | "text"
+  zero_led  | "-07"              | "integer decimal text"
+  shouted   | " N/A "            | "text"
+  syntax    | "x#|y"             | "text"
 }
 
 // An attribute or an element of a delivery.
@@ -132,8 +135,10 @@ fn obeys(blocks: Blocks, heading: Str, items: [Item]) -> Bool {
   var groups = List<Int>()
   for item in items {
     line = lines.first_where(line => line.name == item.name) else return false
-    is_listed = item.value.passes_as.words().any(kind => line.kinds.has(kind))
-    if not (is_listed or (line.kinds.is_empty() and item.value == :empty)) { return false }
+    is_listed =
+      item.value.passes_as.words().any(kind => line.kinds.has(kind)) or line.codes.has(item.value)
+    is_bare = line.kinds.is_empty() and line.codes.is_empty()
+    if not (is_listed or (is_bare and item.value == :empty)) { return false }
     if item.name.starts_with("@") { continue }
     groups.push(line.group)
     if not obeys(blocks, heading_below(heading, item.name), item.inner) { return false }
@@ -156,9 +161,11 @@ fn draw_block(edit rng: random.Rng, edit blocks: Blocks, heading: Str, depth: In
     if lines.any(line => line.name == name) { continue }
     mark = pick(edit rng, ["", "?", "+", "*"])
     var kinds = List<Text>()
-    for _ in 0..rng.below(3) { kinds.push(Value.all[rng.below(Value.all.size)].name) }
+    for _ in 0..rng.below(3) { kinds.push(Kind.all[rng.below(Kind.all.size)].name) }
+    var codes = List<Value>()
+    for _ in 1..rng.below(5) { codes.push(Value.all[1 + rng.below(Value.all.size - 1)]) }
     group += rng.below(2)
-    lines.push(Line { name, mark, kinds, group })
+    lines.push(Line { name, mark, kinds, codes, group })
   }
 
   blocks[heading] = lines
@@ -180,7 +187,9 @@ fn typed(edit rng: random.Rng, blocks: Blocks) -> Text {
       if has_braces { rows.push(` any order {`) }
       for line in group {
         bar = pick(edit rng, ["|", " | ", "| "])
-        rows.push(" {line.name}{line.mark} {line.kinds.join(bar)}")
+        var choices = line.kinds + line.codes.map(code => "\"{code.xml.trim()}\"")
+        rng.shuffle(edit choices)
+        rows.push(" {line.name}{line.mark} {choices.join(bar)}")
       }
 
       if has_braces { rows.push(" }") }
@@ -203,6 +212,10 @@ fn draw_items(edit rng: random.Rng, blocks: Blocks, heading: Str, depth: Int) ->
       count = if line.mark == "*" or rng.below(6) == 0 { rng.below(3) } else { 1 }
       for _ in 0..count {
         var value = Value.from_name(rng.choice(line.kinds) else "empty") else panic("it's a kind")
+        if rng.choice(line.codes) is some(code) and (line.kinds.is_empty() or rng.below(2) == 0) {
+          value = code
+        }
+
         if rng.below(12) == 0 { value = Value.all[rng.below(Value.all.size)] }
         inner = draw_items(edit rng, blocks, heading_below(heading, line.name), depth + 1)
         items.push(Item { name: line.name, value, inner })

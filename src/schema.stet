@@ -23,6 +23,8 @@ pub fn Slot.takes(self, found: Kind) -> Bool {
   @kinds.any(listed => accepts(listed, found))
 }
 
+pub fn Slot.admits(self, field: Field) -> Bool { @takes(field.kind) or @codes.has(field.value) }
+
 // The slots are in the order in which they're written.
 pub data Rule { slots: Map<Text, Slot> = Map() }
 
@@ -56,7 +58,7 @@ pub proof fn equal_schemas_sort_alike(a: Schema, b: Schema) {
 
 pub spec fn Rule.allows(self, fields: [Field]) -> Bool {
   has_slots = every field in fields {
-    @slots.get(field.name) is some(slot) and slot.takes(field.kind)
+    @slots.get(field.name) is some(slot) and (slot.takes(field.kind) or slot.codes.has(field.value))
   }
 
   has_right_counts = every name, slot in @slots {

@@ -31,6 +31,19 @@ pub spec fn files_showing(samples: [Document], place: Place, fact: Fact) -> [Int
   files_where(samples, elements => ever(elements, place, fact))
 }
 
+pub spec fn has_code(elements: [Element], place: Place, name: Text, code: Text) -> Bool {
+  any element in elements {
+    element.place == place and any field in element.fields {
+      field.name == name and field.value == code and field.kind != :empty
+    }
+  }
+}
+
+pub spec fn files_with_code(samples: [Document], place: Place, name: Text, code: Text) -> [Int] {
+  opaque
+  files_where(samples, elements => has_code(elements, place, name, code))
+}
+
 pub spec fn files_lacking(samples: [Document], place: Place, name: Text) -> [Int] {
   opaque
   files_where(samples, elements => not invariably(elements, place, :has(name)))
