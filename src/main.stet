@@ -1,4 +1,4 @@
-// xmlschema learn SAMPLE... --out SCHEMA [--rare PERCENT]
+// xmlschema learn SAMPLE... --out SCHEMA [--rare PERCENT] [--max-codes N]
 // xmlschema check SCHEMA FILE...
 //
 // Exits with 0 if all is well, 1 if a file failed or was left out, and 2 if the job couldn't be
@@ -8,6 +8,7 @@ import io
 import printf
 import system
 import ./check { Checker }
+import ./codes { CodeOptions, MaxCodes, default_max_codes }
 import ./inputs { Input }
 import ./messages { describe_finding, rare_report, share_of_files }
 import ./names { Namespaces }
@@ -24,12 +25,16 @@ type Command =
 type Files = List<cli.File> where it.size > 0
 
 data Learn {
-  out: cli.File,      // where to save the schema
+  out: cli.File,  // where to save the schema
   rare: Percent = 5,  // list the shapes that at most this percentage of the files have
+  max_codes: MaxCodes = default_max_codes,  // list a field's codes only if it has at most this many
 }
 
 Command is cli.Cli
-Learn is cli.Cli { out as "-o --out SCHEMA", rare as "--rare PERCENT" }
+
+Learn is cli.Cli {
+  out as "-o --out SCHEMA", rare as "--rare PERCENT", max_codes as "--max-codes N"
+}
 
 type Refusal { message: Text }
 type Stream = stdout | stderr
@@ -83,7 +88,7 @@ fn learn(operands: [cli.File], options: Learn) -> u8 {
   // The report mustn't end up in the schema.
   report: Stream = if io.is_same_file(out, "/dev/stdout") { :stderr } else { :stdout }
 
-  var survey = Survey()
+  var survey = Survey(CodeOptions { max_codes: options.max_codes })
   for at, sample in samples {
     invariant Survey.add.calls.size == survey.files.size <= at
     invariant if survey.files.size == at {

@@ -271,3 +271,67 @@ test "a mistaken code is reported by its line" with scenarios {
       == refusal("schema: line 4: a code can't have whitespace around its value")
   })
 }
+
+fn write_orders() {
+  for n in 10..50 {
+    status = match n {
+      10 => " open "
+      11..=29 => "open"
+      49 => "Paid"
+      else => "paid"
+    }
+
+    var xml = "<status>{status}</status><qty>{if n == 17 { "n/a" } else { "2" }}</qty>"
+    if n < 29 { xml.add(["<via>sea</via>", "<via>air</via>"][n % 2]) }
+    if n < 30 { xml.add(["<box>L</box>", "<box>S</box>"][n % 2]) }
+    if 30 <= n < 40 { xml.add("<box/>") }
+    write_file("s/{n}.xml", "<order>{xml}</order>")
+  }
+}
+
+fn last_block() -> Text {
+  schema = read_file("schema") else panic("no schema was saved")
+  schema.trim().split_text("\n\n").last() else panic("a split has at least one part")
+}
+
+test "lists of codes are learned, and deliveries are held to them" with scenarios {
+  with_samples(() => {
+    write_orders()
+    expect run_command("learn s -o schema").exit_code == 0
+    expect last_block() == """
+      /order
+        status  "Paid" | "open" | "paid"
+        qty     integer | text            # e.g. "2", "n/a"
+        via?    text                      # in 19 of 40, e.g. "air", "sea"
+        box?    empty | "L" | "S"         # in 30 of 40
+      """
+
+    write_file(
+      "new/a.xml",
+      "<order><status>void</status><qty>9</qty><via>rail</via><box>7</box></order>",
+    )
+    write_file("new/b.xml", "<order><status>\n paid\n</status><qty>9</qty><box/></order>")
+    write_file("new/c.xml", "<order><status/><qty>9</qty></order>")
+    stdout = """
+      new/a.xml: /order: status is text "void", not "Paid" | "open" | "paid"
+      new/a.xml: /order: box is integer "7", not empty | "L" | "S"
+      new/c.xml: /order: status is empty, not "Paid" | "open" | "paid"
+      1 of 3 files passed.
+
+      """
+
+    expect run_command("check schema new") == CommandResult { exit_code: 1, stdout }
+  })
+}
+
+test "--max-codes goes from 0, which gives no lists, to 1000" with scenarios {
+  with_samples(() => {
+    write_orders()
+    expect run_command("learn s -o schema --max-codes 0").exit_code == 0
+    expect last_block().contains("status  text            # e.g. ")
+    expect last_block().contains("box?    empty | text    # in 30 of 40, e.g. ")
+    expect run_command("learn s -o schema --max-codes 1000").exit_code == 0
+    expect run_command("learn s -o schema --max-codes 1001").exit_code == 2
+    expect run_command("learn s -o schema --max-codes -1").exit_code == 2
+  })
+}

@@ -138,13 +138,13 @@ fn rare_fields(place: Place, rule: Rule, survey: Survey, limit: Percent) -> List
 
   seen = survey.sightings[place]
   var found = List<Rarity>()
-  for name, slot in rule.slots {
+  for name, _ in rule.slots {
     // The fields that are done stay covered as the list grows.
     invariant every done, its in rule.slots {
       _rest.has(done) or covers(found, survey.samples, place, done, its.kinds, limit)
     }
 
-    found.append(rare_shapes_of(place, name, slot.kinds, seen, limit, survey.samples))
+    found.append(rare_shapes_of(place, name, seen.kinds_of(name), seen, limit, survey.samples))
   }
 
   found

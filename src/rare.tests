@@ -28,6 +28,10 @@ test shapes {
   "<other><a/></other>", "<r><a/></r>"                      => [:forbidden(:has("other"))]
 }
 
+test "a field with a list of codes still has its rare kinds" {
+  expect shapes("<r><a/></r>", "<r><a>EUR</a></r>") == [:forbidden(:holds("a", :empty))]
+}
+
 test is_rare {
   1, 20, 5   => true
   1, 19, 5   => false

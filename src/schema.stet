@@ -31,6 +31,19 @@ pub data Rule { slots: Map<Text, Slot> = Map() }
 // An element whose place has no rule can't have attributes or children.
 pub data Schema { rules: Map<Place, Rule> = Map() }
 
+// Each list of codes takes the place of its field's kinds, apart from `empty`. A list with no codes
+// changes nothing.
+pub fn Schema.with_lists(take self, lists: [((Place, Text), List<Text>)]) -> Schema {
+  for ((place, name), codes) in lists {
+    if codes.is_empty() { continue }
+    edit slot = @rules[place].slots[name]
+    slot.kinds.retain(kind => kind == :empty)
+    slot.codes = Set.of(codes)
+  }
+
+  self
+}
+
 // A Map remembers the order in which its keys arrived. This forgets the order of the places.
 pub fn Schema.sorted(self) -> Schema {
   claim every place: Place { identical(result.rules.get(place), @rules.get(place)) }

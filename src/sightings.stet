@@ -3,6 +3,7 @@
 import ./counts { Counts, Tally, tally_means }
 import ./elements { Document, Element, Place }
 import ./facts { Fact, ever, invariably }
+import ./kinds { Kind }
 
 // The files that have an element at one place. `throughout` has, for each field, the files in which
 // every such element had it.
@@ -160,6 +161,11 @@ fn Sightings.add(edit self, file: Size, tally: Tally) {
 
 pub fn Sightings.showing(self, fact: Fact) -> [Size] {
   if @by_fact.get(fact) is some(files) { files } else { [] }
+}
+
+// The kinds that a field had. Its slot doesn't have them all, if it has a list of codes.
+pub fn Sightings.kinds_of(self, name: Str) -> List<Kind> {
+  Kind.all.filter(kind => not @showing(:holds(name, kind)).is_empty())
 }
 
 fn Sightings.never_lacking(self, name: Str) -> [Size] {

@@ -1,4 +1,5 @@
 // All that's kept of the samples, and the schema's text that comes from it.
+import ./codes { CodeOptions, Codes }
 import ./counts { Counts, order_leaves_no_trace }
 import ./elements { Document, Element, Place, document_place }
 import ./etree { Prefix }
@@ -16,6 +17,7 @@ pub type Survey {
   pub readonly files: List<Text>,
   pub readonly counts: Counts,
   pub readonly examples: Examples,
+  pub readonly codes: Codes,
   pub readonly sightings: Map<Place, Sightings>,
   prefixes: Set<Prefix>,
   pub readonly samples: ProofOnly<List<Document>> = proof_only([]),
@@ -31,10 +33,17 @@ spec fn elements_of(samples: [Document]) -> [Element] {
   samples.flat_map(sample => sample.elements)
 }
 
-pub fn Survey.new() -> Survey {
+pub fn Survey.new(options: CodeOptions = CodeOptions {}) -> Survey {
   claim result.files.is_empty() and result.counts.seen.is_empty()
 
-  Survey { files: [], counts: Counts(), examples: Examples(), sightings: Map(), prefixes: Set() }
+  Survey {
+    files: [],
+    counts: Counts(),
+    examples: Examples(),
+    codes: Codes(options),
+    sightings: Map(),
+    prefixes: Set(),
+  }
 }
 
 pub fn Survey.add(edit self, file_name: Str, document: Document) {
@@ -49,6 +58,7 @@ pub fn Survey.add(edit self, file_name: Str, document: Document) {
     invariant @examples.seen == old @examples.seen + document.elements[..at]
 
     @examples.add(element)
+    @codes.add(@files.size, element)
   }
 
   @prefixes.extend(document.prefixes)
@@ -69,7 +79,8 @@ data Outline {
 pub fn Survey.learn(self) -> Learned {
   require @files.size > 0
   claim every element in @counts.seen { result.schema.allows(element) }
-  claim result.schema == infer(@counts)
+  claim result.schema
+    == infer(@counts).sorted().with_lists(@lists(fields_of(infer(@counts).sorted())))
   claim read_schema(result.text).schema == result.schema
 
   @outline().written()
@@ -105,10 +116,11 @@ fn Survey.outline(self) -> Outline {
   schema = infer(@counts).sorted()
   roots = schema.rules[document_place].slots.keys()
   commonest_root = commonest(@root_counts(roots))
-  comments = @comments(fields_of(schema))
+  fields = fields_of(schema)
+  comments = @comments(fields)
   Outline {
     file_count: @files.size,
-    schema,
+    schema: schema.with_lists(@lists(fields)),
     commonest_root,
     prefixes: @prefixes.keys().sorted(),
     comments,
@@ -134,6 +146,14 @@ fn fields_of(schema: Schema) -> List<(Place, Text)> {
   fields
 }
 
+fn Survey.lists(self, fields: [(Place, Text)]) -> List<((Place, Text), List<Text>)> {
+  fields.map(field => (field, @list(field.0, field.1)))
+}
+
+fn Survey.list(self, place: Place, name: Str) -> List<Text> {
+  @codes.list(place, name, @sightings[place].showing(:holds(name, :text)).size)
+}
+
 fn Survey.comments(self, fields: [(Place, Text)]) -> List<((Place, Text), Text)> {
   claim result.size == fields.size
   claim every at, field in fields {
@@ -152,7 +172,10 @@ fn Survey.comment(self, place: Place, name: Str) -> Text {
   }
 
   values = @examples.quoted(place, name, Kind.all)
-  if not values.is_empty() { remarks.push("e.g. {values.join(", ")}") }
+  if not values.is_empty() and @list(place, name).is_empty() {
+    remarks.push("e.g. {values.join(", ")}")
+  }
+
   remarks.join(", ")
 }
 
