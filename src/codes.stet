@@ -1,6 +1,7 @@
 // Collects each field's codes, which are its different nonempty values, and decides which fields
 // get a list of them.
 import ./elements { Element, Field, Place }
+import ./names { bare_name }
 
 const longest_code = 30  // bytes
 const files_per_code = 10
@@ -9,13 +10,16 @@ pub const default_max_codes = 20
 
 pub type MaxCodes = Int where 0 <= it <= 1000
 
-pub data CodeOptions { max_codes: MaxCodes = default_max_codes }
+// `forced` has the bare names of the fields that get a list, whatever their codes are.
+pub data CodeOptions { max_codes: MaxCodes = default_max_codes, forced: Set<Text> = Set() }
+
+fn CodeOptions.forces(self, name: Str) -> Bool { @forced.has(bare_name(name)) }
 
 // For each of a field's codes, the files that have it, in ascending order.
 pub type FilesByCode = Map<Text, List<Size>>
 
 // Once a field has too many codes or too long a one, no later file can mend that. So its values are
-// dropped, and no more are kept.
+// dropped, and no more are kept, unless its list is forced.
 data Values { by_code: FilesByCode = Map(), is_dropped: Bool = false }
 
 pub type Codes {
@@ -41,9 +45,8 @@ fn Values.add(edit self, file: Size, field: Field, options: CodeOptions) {
 
   edit files = @by_code.get_or_insert(field.value, [])
   if files.last() != file { files.push(file) }
-  if @by_code.size > options.max_codes or field.value.size > longest_code {
-    self = Values { is_dropped: true }
-  }
+  is_over = @by_code.size > options.max_codes or field.value.size > longest_code
+  if is_over and not options.forces(field.name) { self = Values { is_dropped: true } }
 }
 
 // Returns none if the field has no codes, or they were dropped.
@@ -57,11 +60,18 @@ pub fn Codes.kept(self, place: Place, name: Str) -> read FilesByCode? {
 pub fn Codes.list(self, place: Place, name: Str, text_files: Size) -> List<Text> {
   by_code = @kept(place, name) else return []
   files = count_files(by_code, by_code.keys())
-  if files >= files_per_code * by_code.size and text_files * 2 > files {
+  if @options.forces(name) or (files >= files_per_code * by_code.size and text_files * 2 > files) {
     by_code.keys().sorted()
   } else {
     []
   }
+}
+
+// The forced names that match no field with a code.
+pub fn Codes.unmatched(self) -> List<Text> {
+  @options.forced.keys().filter(
+    wanted => not @by_place.any((_, by_name) => by_name.any((name, _) => bare_name(name) == wanted))
+  )
 }
 
 // How many files have any of these codes.

@@ -18,3 +18,8 @@ test "values are dropped for good, once they can't make a list" {
   expect kept_of(["a", "x".repeat(31), "a"]) == 0
   expect kept_of(["a"], CodeOptions { max_codes: 0 }) == 0
 }
+
+test "only the field that's forced keeps all of its values" {
+  expect kept_of(ids(2000), CodeOptions { forced: Set.of(["a"]) }) == 2000
+  expect kept_of(ids(2000), CodeOptions { forced: Set.of(["@a", "b"]) }) == 0
+}

@@ -1,4 +1,4 @@
-// xmlschema learn SAMPLE... --out SCHEMA [--rare PERCENT] [--max-codes N]
+// xmlschema learn SAMPLE... --out SCHEMA [--rare PERCENT] [--max-codes N] [--code NAME]...
 // xmlschema check SCHEMA FILE...
 //
 // Exits with 0 if all is well, 1 if a file failed or was left out, and 2 if the job couldn't be
@@ -28,12 +28,16 @@ data Learn {
   out: cli.File,  // where to save the schema
   rare: Percent = 5,  // list the shapes that at most this percentage of the files have
   max_codes: MaxCodes = default_max_codes,  // list a field's codes only if it has at most this many
+  forced: List<Text>,  // always list the codes of this child or @attribute
 }
 
 Command is cli.Cli
 
 Learn is cli.Cli {
-  out as "-o --out SCHEMA", rare as "--rare PERCENT", max_codes as "--max-codes N"
+  out as "-o --out SCHEMA",
+  rare as "--rare PERCENT",
+  max_codes as "--max-codes N",
+  forced as "--code NAME"
 }
 
 type Refusal { message: Text }
@@ -88,7 +92,7 @@ fn learn(operands: [cli.File], options: Learn) -> u8 {
   // The report mustn't end up in the schema.
   report: Stream = if io.is_same_file(out, "/dev/stdout") { :stderr } else { :stdout }
 
-  var survey = Survey(CodeOptions { max_codes: options.max_codes })
+  var survey = Survey(CodeOptions { max_codes: options.max_codes, forced: Set.of(options.forced) })
   for at, sample in samples {
     invariant Survey.add.calls.size == survey.files.size <= at
     invariant if survey.files.size == at {
@@ -105,6 +109,11 @@ fn learn(operands: [cli.File], options: Learn) -> u8 {
 
   if survey.files.is_empty() {
     fail Refusal { message: "none of the samples could be used" }
+  }
+
+  unmatched = survey.codes.unmatched()
+  if not unmatched.is_empty() {
+    fail Refusal { message: "--code matches no field that has a code: {unmatched.join(", ")}" }
   }
 
   learned = survey.learn()

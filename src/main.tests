@@ -335,3 +335,41 @@ test "--max-codes goes from 0, which gives no lists, to 1000" with scenarios {
     expect run_command("learn s -o schema --max-codes -1").exit_code == 2
   })
 }
+
+test "--code gives a list to a child or an attribute, whatever its codes are" with scenarios {
+  with_samples(() => {
+    write_file("a.xml", `<o xmlns="urn:o" t="x" u='#1 | "A"'><t>7</t><t>380</t></o>`)
+    write_file("b.xml", `<o xmlns="urn:o" t="x" u="é"><t>07</t><e/></o>`)
+    expect run_command("learn a.xml b.xml -o schema --max-codes 0 --code t --code @u").exit_code
+      == 0
+    expect last_block() == """
+      /o
+        @t  text                # e.g. "x"
+        @u  "#1 | \\"A\\"" | "é"
+        t+  "07" | "380" | "7"
+        e?                      # in 1 of 2
+      """
+  })
+}
+
+test "--code matches in any block and namespace, and keeps long codes whole" with scenarios {
+  with_samples(() => {
+    long = "x".repeat(50)
+    write_file("a.xml", "<t xmlns:p='urn:p'>1<t/><p:t>{long}</p:t></t>")
+    expect run_command("learn a.xml -o schema --code t").exit_code == 0
+    expect read_file("schema") is some(text)
+      and text.ends_with("document\n  t  \"1\"\n\n/t\n  t\n  p:t  \"{long}\"\n")
+  })
+}
+
+test "a --code that matches no field with a code is named, and nothing is saved" with scenarios {
+  with_samples(() => {
+    write_file("schema", "old")
+    write_file("a.xml", `<o unit="PCE" xmlns:p="urn:p"><unit/><p:a>1</p:a></o>`)
+    expect run_command("learn a.xml -o schema --code unit")
+      == refusal("--code matches no field that has a code: unit")
+    expect run_command("learn a.xml -o schema --code p:a --code @unit --code @a --code @a")
+      == refusal("--code matches no field that has a code: p:a, @a")
+    expect read_file("schema") == "old"
+  })
+}

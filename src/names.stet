@@ -19,6 +19,12 @@ fn parts_of(name: Str) -> Parts {
   }
 }
 
+// A name without its namespace, such as total or @unit.
+pub fn bare_name(name: Str) -> Text {
+  parts = parts_of(name)
+  parts.mark + parts.local
+}
+
 // As in XML, the default namespace doesn't apply to attributes.
 fn Namespaces.implied_uri(self, mark: Str) -> Str {
   if mark.is_empty() { @default_uri } else { "" }

@@ -66,10 +66,19 @@ fn random_samples(edit rng: random.Rng) -> List<Text> {
   samples
 }
 
+fn random_options(edit rng: random.Rng) -> CodeOptions {
+  var options = CodeOptions {}
+  for _ in 0..rng.below(3) {
+    options.forced.add(pick(edit rng, ["a", "any", "document", "@k"]))
+  }
+
+  options
+}
+
 test "every sample passes the schema that's read from the text" (seed: u64) {
   var rng = random.new(seed)
   samples = random_samples(edit rng)
-  saved = read_schema(text_from(samples))
+  saved = read_schema(text_from(samples, random_options(edit rng)))
   for xml in samples {
     expect Checker(saved.schema).findings(Document.parse(xml)) == []
   }
@@ -78,9 +87,10 @@ test "every sample passes the schema that's read from the text" (seed: u64) {
 test "shuffling the samples doesn't change a byte of the text" (seed: u64) {
   var rng = random.new(seed)
   var samples = random_samples(edit rng)
-  before = text_from(samples)
+  options = random_options(edit rng)
+  before = text_from(samples, options)
   rng.shuffle(edit samples)
-  expect text_from(samples) == before
+  expect text_from(samples, options) == before
 }
 
 test "wherever a sample has a character, the text is safe to show and the sample passes" {
@@ -148,11 +158,12 @@ test "a field gets just the list that the rules give, in whatever order it's rea
     for _ in 0..=rng.below(2) { file.push(pool[rng.below(1 + rng.below(pool.size))]) }
   }
 
-  options = CodeOptions { max_codes: rng.below(5) }
+  forced = pick(edit rng, ["a", "@a", "A", "r"])
+  options = CodeOptions { max_codes: rng.below(5), forced: Set.of([forced]) }
   drawn = files.flat_map(file => file)
   codes = Set.of(drawn.filter(value => value != :empty).map(value => "{value.code}")).keys()
   with_value = files.count(file => file.any(value => value != :empty))
-  gets_list = 1 <= codes.size <= options.max_codes
+  earns_list = 1 <= codes.size <= options.max_codes
     and not drawn.has(:long)
     and with_value >= 10 * codes.size
     and 2 * files.count(file => file.any(value => value.is_text)) > with_value
@@ -165,7 +176,7 @@ test "a field gets just the list that the rules give, in whatever order it's rea
   text = text_from(samples, options)
   schema = read_schema(text).schema
   slot = schema.rules[document_place.child("r")].slots["a"]
-  if gets_list {
+  if earns_list or forced == "a" {
     expect slot.codes.keys() == codes.sorted()
     expect slot.kinds == [Kind.empty].filter(_ => drawn.has(:empty))
   } else {
