@@ -297,7 +297,19 @@ fn last_block() -> Text {
 test "lists of codes are learned, and deliveries are held to them" with scenarios {
   with_samples(() => {
     write_orders()
-    expect run_command("learn s -o schema").exit_code == 0
+    report = """
+      Learned from 40 of 40 files.
+      The schema allows these rare shapes, but they may be mistakes:
+
+      /order: status is "Paid" (1 of 40 files)
+        s/49.xml
+
+      /order: qty is text, e.g. "n/a" (1 of 40 files)
+        s/17.xml
+
+      """
+
+    expect run_command("learn s -o schema") == CommandResult { stdout: report }
     expect last_block() == """
       /order
         status  "Paid" | "open" | "paid"
@@ -327,7 +339,8 @@ test "lists of codes are learned, and deliveries are held to them" with scenario
 test "--max-codes goes from 0, which gives no lists, to 1000" with scenarios {
   with_samples(() => {
     write_orders()
-    expect run_command("learn s -o schema --max-codes 0").exit_code == 0
+    plain = run_command("learn s -o schema --max-codes 0")
+    expect plain.exit_code == 0 and not plain.stdout.contains("Paid")
     expect last_block().contains("status  text            # e.g. ")
     expect last_block().contains("box?    empty | text    # in 30 of 40, e.g. ")
     expect run_command("learn s -o schema --max-codes 1000").exit_code == 0
@@ -371,5 +384,52 @@ test "a --code that matches no field with a code is named, and nothing is saved"
     expect run_command("learn a.xml -o schema --code p:a --code @unit --code @a --code @a")
       == refusal("--code matches no field that has a code: p:a, @a")
     expect read_file("schema") == "old"
+  })
+}
+
+test "rare codes follow their field's other shapes, and don't change the schema" with scenarios {
+  with_samples(() => {
+    for n in 10..50 {
+      unit = match n {
+        10 => "12"
+        11 | 12 => "KGM"
+        else => "PCE"
+      }
+
+      currency = match n {
+        13 | 14 => "GBP"
+        15 | 16 => "CHF"
+        else => "EUR"
+      }
+
+      code = match n {
+        17 => "381"
+        18 => "n/a"
+        else => "380"
+      }
+
+      write_file("s/{n}.xml", "<o unit='{unit}'><cur>{currency}</cur><type>{code}</type></o>")
+    }
+
+    stdout = """
+      Learned from 40 of 40 files.
+      The schema allows these rare shapes, but they may be mistakes:
+
+      /o: @unit is "12" (1 of 40 files)
+        s/10.xml
+
+      /o: type is text, e.g. "n/a" (1 of 40 files)
+        s/18.xml
+
+      /o: type is "381" (1 of 40 files)
+        s/17.xml
+
+      """
+
+    expect run_command("learn s -o schema --code type") == CommandResult { stdout }
+    for percent in [0, 49] {
+      expect run_command("learn s -o other --code type --rare {percent}").exit_code == 0
+      expect read_file("other") == read_file("schema")
+    }
   })
 }

@@ -3,9 +3,10 @@
 // It counts files and not elements. A discount on one item in a hundred is no mistake if most files
 // have one, and listing those files would help nobody.
 import ./check { Problem }
+import ./codes { FilesByCode }
 import ./elements { Document, Place, document_place }
 import ./facts { Fact }
-import ./kinds { Kind, accepts }
+import ./kinds { Kind, accepts, kind_of }
 import ./order { Link, Member, arrange, cycles_in_order }
 import ./schema { Rule, Schema }
 import ./sightings { Sightings, files_at, files_lacking, files_showing, files_with_code }
@@ -138,13 +139,15 @@ fn rare_fields(place: Place, rule: Rule, survey: Survey, limit: Percent) -> List
 
   seen = survey.sightings[place]
   var found = List<Rarity>()
-  for name, _ in rule.slots {
+  for name, slot in rule.slots {
     // The fields that are done stay covered as the list grows.
     invariant every done, its in rule.slots {
       _rest.has(done) or covers(found, survey.samples, place, done, its.kinds, limit)
     }
 
-    found.append(rare_shapes_of(place, name, seen.kinds_of(name), seen, limit, survey.samples))
+    others = rare_shapes_of(place, name, seen.kinds_of(name), seen, limit, survey.samples)
+    found.extend(others)
+    if not slot.codes.is_empty() { found.append(rare_codes(place, name, others, survey, limit)) }
   }
 
   found
@@ -200,6 +203,40 @@ fn rare_shapes_of(
 
   prove every kind in odd_kinds { lists(found, place, :forbidden(:holds(name, kind))) }
   found
+}
+
+// `others` are the field's other rare shapes. A code is left out if its kind is among them.
+fn rare_codes(
+  place: Place,
+  name: Text,
+  others: [Rarity],
+  survey: Survey,
+  limit: Percent,
+) -> List<Rarity> {
+  by_code = survey.codes.kept(place, name) else panic("a list is made from codes that were kept")
+  out_of = survey.sightings[place].showing(:has(name)).size
+  most = rare_ceiling(by_code, out_of, limit)
+  by_code.keys()
+    .filter(code => by_code[code].size <= most and not has_kind_of(others, name, code))
+    .sorted()
+    .map(code => Rarity { place, shape: :unlisted(name, code), files: by_code[code], out_of })
+}
+
+fn has_kind_of(found: [Rarity], name: Text, code: Text) -> Bool {
+  kind = kind_of(code)
+  found.any(rarity => rarity.shape == :forbidden(:holds(name, kind)))
+}
+
+// The most files that any rare code is in, or 0 if none is rare. A code is judged together with all
+// that are in no more files, so that a long tail of proper codes isn't rare.
+fn rare_ceiling(by_code: FilesByCode, out_of: Int, limit: Percent) -> Int {
+  counts = Set.of(by_code.map((_, files) => files.size)).keys().sorted()
+  rare_counts = counts.partition_point(count => {
+    tail = by_code.keys().filter(code => by_code[code].size <= count)
+    is_rare(codes.count_files(by_code, tail), out_of, limit)
+  })
+
+  if rare_counts == 0 { 0 } else { counts[rare_counts - 1] }
 }
 
 // A rule only allows "any order" where samples disagreed, so the culprits are inside those groups.

@@ -1,10 +1,15 @@
 import random
+import ./codes { CodeOptions }
 import ./elements { Document }
 import ./kinds { Kind }
 import ./survey { Survey }
 
-fn found_in(samples: [Text], limit: Percent = 5) -> List<Rarity> {
-  var survey = Survey()
+fn found_in(
+  samples: [Text],
+  limit: Percent = 5,
+  options: CodeOptions = CodeOptions {},
+) -> List<Rarity> {
+  var survey = Survey(options)
   for xml in samples { survey.add("sample", Document.parse(xml)) }
   rarities(survey.learn().schema, survey, limit)
 }
@@ -218,9 +223,38 @@ fn plain_rarities(files: [List<Parent>], tag: Str, limit: Int) -> List<Rarity> {
     }
   }
 
-  candidates
+  others = candidates
     .map(shape => search(files, tag, shape))
     .filter(found => not found.files.is_empty() and not found.is_usual(limit))
+  others + field_names.flat_map(name => plain_codes(files, tag, name, others, limit))
+}
+
+fn files_in(found: [Rarity]) -> Int { Set.of(found.flat_map(rarity => rarity.files)).size }
+
+// In these piles each kind has just one value, so the files with a code are those with its kind.
+fn plain_codes(
+  files: [List<Parent>],
+  tag: Str,
+  name: Str,
+  others: [Rarity],
+  limit: Int,
+) -> List<Rarity> {
+  kinds = Kind.all.filter(kind => kind != :empty)
+  held = kinds
+    .map(kind => search(files, tag, :forbidden(:holds(name, kind))))
+    .filter(found => not found.files.is_empty())
+  with_text = search(files, tag, :forbidden(:holds(name, :text))).files.size
+  if files_in(held) < 10 * held.size or 2 * with_text <= files_in(held) { return [] }
+
+  var rare = List<Rarity>()
+  for found in held {
+    tail = held.filter(other => other.files.size <= found.files.size)
+    if others.has(found) or files_in(tail) * 100 > found.out_of * limit { continue }
+    :forbidden(:holds(_, kind)) = found.shape else panic("only kinds were searched for")
+    rare.push(search(files, tag, :unlisted(name, value_of(kind))))
+  }
+
+  rare
 }
 
 test "every sort of shape is listed with the files that a plain search finds" (
@@ -348,4 +382,51 @@ test "one odd file is blamed for just its steps back, whatever the usual files' 
   found = found_in(files.map(letters => children(letters.utf8_lossy())))
     .filter(rarity => rarity.shape is :forbidden(:precedes(_, _)))
   expect Map.of(found, rarity => (rarity.shape, rarity.files)) == expected
+}
+
+// Each row has a file's values, between commas. The field always gets a list.
+fn rare_codes_in(rows: [Text], limit: Percent) -> List<(Text, List<Size>)> {
+  samples = rows.map(row => "<r><a>{row.replace(",", "</a><a>")}</a></r>")
+  found_in(samples, limit, CodeOptions { forced: Set.of(["a"]) })
+    .filter_map(rarity => if rarity.shape is :unlisted(_, code) {
+      (code, rarity.files)
+    } else {
+      none
+    })
+}
+
+// The rare codes among 60 files, of which 3 are 5%. The `odd` ones come first.
+fn odd_codes(odd: [Text], usual: Text) -> List<Text> {
+  rare_codes_in(odd + List.filled(60 - odd.size, usual), 5).map(found => found.0)
+}
+
+test odd_codes {
+  ["c", "b", "a"], "x"           => ["a", "b", "c"]
+  ["d", "c", "b", "a"], "x"      => []
+  ["d,c", "b,a,a"], "x"          => ["a", "b", "c", "d"]
+  ["a", "a", "b"], "x"           => ["b", "a"]
+  ["a", "a", "b", "b", "c"], "x" => ["c"]
+  ["a", "a", "7"], "1"           => ["7"]
+  ["a", "b", "c", "7"], "1"      => []
+  ["a", "x", "x", "x", "x"], ""  => ["a"]
+}
+
+test "a code is listed with its files exactly if its tail is rare" (seed: u64, limit: Percent) {
+  var rng = random.new(seed)
+  names = List.filled_by(2 + rng.below(15), number => "c{number}")
+  var files = List.filled(1 + rng.below(60), List<Text>())
+  for edit file in files {
+    for _ in 0..=rng.below(3) { file.push(names[rng.below(1 + rng.below(names.size))]) }
+  }
+
+  var expected = List<(Text, List<Size>)>()
+  for code in names.sorted() {
+    own = List.filled_by(files.size, at => Size(at)).filter(at => files[at].has(code))
+    tail = names.filter(other => files.count(file => file.has(other)) <= own.size)
+    together = files.count(file => file.any(other => tail.has(other)))
+    if not own.is_empty() and together * 100 <= files.size * limit { expected.push((code, own)) }
+  }
+
+  expect rare_codes_in(files.map(file => file.join(",")), limit)
+    == expected.sorted_by(found => found.1.size)
 }
