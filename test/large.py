@@ -50,11 +50,12 @@ def test_thousands_of_files():
     orders[7] = orders[7].replace("<qty>", "<qty>about ", 1)
     orders[1234] = orders[1234].replace(' currency="EUR"', "", 1)
     orders[4999] = orders[4999].replace("</customer>", "<name>Again</name></customer>")
+    orders[2500] = orders[2500].replace('"EUR"', '"EURO"', 1)
     save("pile", orders)
     rng.shuffle(orders)
     save("shuffled", orders)
 
-    culprits = {"pile/0007.xml", "pile/1234.xml", "pile/4999.xml"}
+    culprits = {"pile/0007.xml", "pile/1234.xml", "pile/2500.xml", "pile/4999.xml"}
     report = run("learn", "pile", "-o", "pile.schema")
     assert {line.strip() for line in report.splitlines() if line.startswith("  ")} == culprits
     assert run("check", "pile.schema", "pile") == "5,000 of 5,000 files passed.\n"
@@ -110,7 +111,34 @@ def test_time_grows_with_the_input():
         assert all(large < 16 * small + 1 for small, large in zip(*times)), (name, times)
 
 
+def test_long_lists():
+    def pile(letter):
+        return (
+            "<r>" + "".join(f"<id>{letter}{file}-{n}</id>" for n in range(50_000)) + "</r>"
+            for file in range(2)
+        )
+
+    save("ids", [*pile("a"), *["<r><id>x</id><id>x</id></r>"] * 38])
+    report = run("learn", "ids", "-o", "ids.schema", "--code", "id")
+    assert report.count("(1 of 40 files)") == 100_000
+    assert run("check", "ids.schema", "ids") == "40 of 40 files passed.\n"
+
+    save("new_ids", pile("b"))
+    problems = run("check", "ids.schema", "new_ids", exit_code=1)
+    assert problems.count("not one of 100,001 codes") == 100_000
+
+    plain = seconds("learn", "ids", "-o", "out")
+    assert seconds("learn", "ids", "-o", "out", "--code", "id") < 8 * plain + 1
+    assert seconds("check", "ids.schema", "ids") < 8 * plain + 1
+
+    save("long_code", [f"<r a='{'x' * 10_000_000}'/>"])
+    run("learn", "long_code", "-o", "out", "--code", "@a")
+    assert Path("out").stat().st_size > 10_000_000
+    run("check", "out", "long_code")
+
+
 test_thousands_of_files()
 test_extreme_files()
 test_many_optional_children()
 test_time_grows_with_the_input()
+test_long_lists()
