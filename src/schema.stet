@@ -31,14 +31,16 @@ pub data Rule { slots: Map<Text, Slot> = Map() }
 // An element whose place has no rule can't have attributes or children.
 pub data Schema { rules: Map<Place, Rule> = Map() }
 
-// Each list of codes takes the place of its field's kinds, apart from `empty`. A list with no codes
-// changes nothing.
-pub fn Schema.with_lists(take self, lists: [((Place, Text), List<Text>)]) -> Schema {
-  for ((place, name), codes) in lists {
-    if codes.is_empty() { continue }
-    edit slot = @rules[place].slots[name]
+// `codes` is empty if the field gets no list.
+pub data FieldList { place: Place, name: Text, codes: List<Text> }
+
+// Each list takes the place of its field's kinds, apart from `empty`.
+pub fn Schema.with_lists(take self, lists: [FieldList]) -> Schema {
+  for list in lists {
+    if list.codes.is_empty() { continue }
+    edit slot = @rules[list.place].slots[list.name]
     slot.kinds.retain(kind => kind == :empty)
-    slot.codes = Set.of(codes)
+    slot.codes = Set.of(list.codes)
   }
 
   self

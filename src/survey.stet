@@ -8,7 +8,7 @@ import ./infer { infer, rules_ignore_order }
 import ./kinds { Kind }
 import ./names { Namespaces }
 import ./reader { read_schema }
-import ./schema { Schema, equal_schemas_sort_alike }
+import ./schema { FieldList, Schema, equal_schemas_sort_alike }
 import ./sightings { Sightings, describe_all }
 import ./writer
 
@@ -116,11 +116,11 @@ fn Survey.outline(self) -> Outline {
   schema = infer(@counts).sorted()
   roots = schema.rules[document_place].slots.keys()
   commonest_root = commonest(@root_counts(roots))
-  fields = fields_of(schema)
-  comments = @comments(fields)
+  lists = @lists(fields_of(schema))
+  comments = @comments(lists)
   Outline {
     file_count: @files.size,
-    schema: schema.with_lists(@lists(fields)),
+    schema: schema.with_lists(lists),
     commonest_root,
     prefixes: @prefixes.keys().sorted(),
     comments,
@@ -146,24 +146,25 @@ fn fields_of(schema: Schema) -> List<(Place, Text)> {
   fields
 }
 
-fn Survey.lists(self, fields: [(Place, Text)]) -> List<((Place, Text), List<Text>)> {
-  fields.map(field => (field, @list(field.0, field.1)))
+fn Survey.lists(self, fields: [(Place, Text)]) -> List<FieldList> {
+  fields.map(((place, name)) => FieldList { place, name, codes: @list(place, name) })
 }
 
 fn Survey.list(self, place: Place, name: Str) -> List<Text> {
   @codes.list(place, name, @sightings[place].showing(:holds(name, :text)).size)
 }
 
-fn Survey.comments(self, fields: [(Place, Text)]) -> List<((Place, Text), Text)> {
+fn Survey.comments(self, fields: [FieldList]) -> List<((Place, Text), Text)> {
   claim result.size == fields.size
   claim every at, field in fields {
-    @comment(field.0, field.1) returns _ and result[at] == (field, @comment(field.0, field.1))
+    @comment(field) returns _ and result[at] == ((field.place, field.name), @comment(field))
   }
 
-  fields.map(field => (field, @comment(field.0, field.1)))
+  fields.map(field => ((field.place, field.name), @comment(field)))
 }
 
-fn Survey.comment(self, place: Place, name: Str) -> Text {
+fn Survey.comment(self, field: FieldList) -> Text {
+  FieldList { place, name, codes } = field
   var remarks = List<Text>()
   tally = @counts.tallies[place]
   count = tally.count(:has(name))
@@ -172,9 +173,7 @@ fn Survey.comment(self, place: Place, name: Str) -> Text {
   }
 
   values = @examples.quoted(place, name, Kind.all)
-  if not values.is_empty() and @list(place, name).is_empty() {
-    remarks.push("e.g. {values.join(", ")}")
-  }
+  if not values.is_empty() and codes.is_empty() { remarks.push("e.g. {values.join(", ")}") }
 
   remarks.join(", ")
 }
@@ -195,7 +194,7 @@ proof fn same_outline(a: Survey, b: Survey) {
     }
 
     equal_schemas_sort_alike(left, right)
-    same_comments(a, b, fields_of(left.sorted()))
+    same_comments(a, b, a.lists(fields_of(left.sorted())))
     same_root_counts(a, b, left.sorted().rules[document_place].slots.keys())
   }
 }
@@ -242,18 +241,18 @@ proof fn same_root_counts(a: Survey, b: Survey, roots: [Text]) {
   order_leaves_no_trace(a.counts, b.counts, document_place)
 }
 
-proof fn same_comments(a: Survey, b: Survey, fields: [(Place, Text)]) {
+proof fn same_comments(a: Survey, b: Survey, fields: [FieldList]) {
   require is_permutation(a.counts.seen, b.counts.seen)
   claim if a.comments(fields) returns first {
     if b.comments(fields) returns second { identical(first, second) }
   }
 
   prove every field in fields {
-    if a.comment(field.0, field.1) returns first {
-      if b.comment(field.0, field.1) returns second { first == second }
+    if a.comment(field) returns first {
+      if b.comment(field) returns second { first == second }
     }
   } by {
-    order_leaves_no_trace(a.counts, b.counts, field.0)
-    examples_ignore_order(a.examples, b.examples, field.0, field.1, Kind.all)
+    order_leaves_no_trace(a.counts, b.counts, field.place)
+    examples_ignore_order(a.examples, b.examples, field.place, field.name, Kind.all)
   }
 }
