@@ -45,12 +45,29 @@ fn required_names(rule: Rule) -> List<Text> {
   rule.slots.keys().filter(name => rule.slots[name].is_required)
 }
 
+// The fields keep to the rule, except that some may still be missing.
+spec fn starts_well(rule: Rule, fields: [Field]) -> Bool {
+  (every field in fields {
+    rule.slots.get(field.name) is some(slot) and slot.admits(field)
+  })
+    and (every name, slot in rule.slots {
+      slot.may_repeat or fields.count(field => field.name == name) <= 1
+    })
+    and every i in 1..fields.size { not is_backward(rule, fields[i - 1].name, fields[i].name) }
+}
+
 fn breaches(rule: Rule, required: [Text], fields: [Field]) -> List<Problem> {
   proved require are_required(required, rule)
   claim result.is_empty() == rule.allows(fields)
 
   var found = Set<Problem>(), names = Set<Text>()
   for at, field in fields {
+    invariant every name: Text {
+      names.has(name) == fields[..at].any(done => done.name == name)
+    }
+
+    invariant found.is_empty() == starts_well(rule, fields[..at])
+
     is_first = names.add(field.name)
 
     // Nothing else is held against a field that has no slot, so that it's reported once.

@@ -1,7 +1,9 @@
 // Collects each field's codes, which are its different nonempty values, and decides which fields
 // get a list of them.
-import ./elements { Element, Field, Place }
+import ./elements { Document, Element, Field, Place }
+import ./facts { ever }
 import ./names { bare_name }
+import ./sightings { files_with_code, gives_code, has_code }
 
 const longest_code = 30  // bytes
 const files_per_code = 10
@@ -15,56 +17,390 @@ pub data CodeOptions { max_codes: MaxCodes = default_max_codes, forced: Set<Text
 
 fn CodeOptions.forces(self, name: Str) -> Bool { @forced.has(bare_name(name)) }
 
+spec fn is_forced(options: CodeOptions, name: Text) -> Bool {
+  opaque
+  options.forces(name) returns _ and options.forces(name)
+}
+
 // For each of a field's codes, the files that have it, in ascending order.
 pub type FilesByCode = Map<Text, List<Size>>
 
+spec fn files_of(by_code: FilesByCode, code: Text) -> [Int] {
+  if by_code.get(code) is some(files) { files } else { [] }
+}
+
+// It has just the codes and files that a search of the samples would find.
+pub spec fn is_complete(
+  by_code: FilesByCode,
+  samples: [Document],
+  place: Place,
+  name: Text,
+) -> Bool {
+  (every _, files in by_code { not files.is_empty() }) and every code: Text {
+    files_of(by_code, code) == files_with_code(samples, place, name, code)
+  }
+}
+
 // Once a field has too many codes or too long a one, no later file can mend that. So its values are
-// dropped, and no more are kept, unless its list is forced.
-data Values { by_code: FilesByCode = Map(), is_dropped: Bool = false }
+// dropped, and no more are kept, unless its list is forced. `dropped` has the codes that it had
+// then.
+data Values {
+  by_code: FilesByCode = Map(),
+  is_dropped: Bool = false,
+  dropped: ProofOnly<List<Text>> = proof_only([]),
+}
+
+type ByName = Map<Text, Values>
+
+spec fn values_for(by_name: ByName, name: Text) -> Values { by_name.get(name) else Values {} }
+
+spec fn values_at(by_place: Map<Place, ByName>, place: Place, name: Text) -> Values {
+  if by_place.get(place) is some(by_name) { values_for(by_name, name) } else { Values {} }
+}
+
+spec fn are_few_and_short(codes: [Text], options: CodeOptions) -> Bool {
+  codes.size <= options.max_codes and every code in codes { code.size <= 30 }
+}
+
+// Values don't pile up, and are only dropped with good reason.
+spec fn Values.is_bounded(self, name: Text, options: CodeOptions) -> Bool {
+  if @is_dropped {
+    @by_code.is_empty()
+      and @dropped.all_distinct(code => code)
+      and not (is_forced(options, name) or are_few_and_short(@dropped, options))
+  } else {
+    is_forced(options, name) or are_few_and_short(@by_code.keys(), options)
+  }
+}
+
+pub spec fn is_code(samples: [Document], place: Place, name: Text, code: Text) -> Bool {
+  any sample in samples { has_code(sample.elements, place, name, code) }
+}
+
+spec fn Values.describes(self, samples: [Document], place: Place, name: Text) -> Bool {
+  if @is_dropped {
+    every code in @dropped { is_code(samples, place, name, code) }
+  } else {
+    is_complete(@by_code, samples, place, name)
+  }
+}
 
 pub type Codes {
   pub readonly options: CodeOptions,
-  by_place: Map<Place, Map<Text, Values>> = Map(),
+  by_place: Map<Place, ByName> = Map(),
+  pub readonly samples: ProofOnly<List<Document>> = proof_only([]),
+}
+  claim are_bounded(@by_place, @options)
+  claim every place: Place, name: Text {
+    values_at(@by_place, place, name).describes(@samples, place, name)
+  }
+
+spec fn are_bounded(by_place: Map<Place, ByName>, options: CodeOptions) -> Bool {
+  every place: Place, name: Text { values_at(by_place, place, name).is_bounded(name, options) }
 }
 
-pub fn Codes.new(options: CodeOptions) -> Codes { Codes { options } }
+pub fn Codes.new(options: CodeOptions) -> Codes {
+  claim result.samples.is_empty() and identical(result.options, options)
 
-// Files have to be added in ascending order.
-pub fn Codes.add(edit self, file: Size, element: Element) {
-  if element.fields.all(field => field.kind == :empty) { return }
+  Codes { options }
+}
 
-  edit by_name = @by_place.get_or_insert(element.place, Map())
-  for field in element.fields {
+spec fn Values.known(self) -> [Text] {
+  if @is_dropped { @dropped } else { @by_code.keys() }
+}
+
+// `now` is what becomes of `was`, once `file` has shown the codes that pass `is_new`.
+spec fn takes_in(was: Values, now: Values, file: Int, is_new: fn(Text) -> Bool) -> Bool {
+  (every code in now.known() { was.known().has(code) or is_new(code) })
+    and (now.is_dropped
+      or (not was.is_dropped and every code: Text {
+        files = files_of(was.by_code, code)
+        files_of(now.by_code, code)
+          == if is_new(code) and files.last() != file { files + [file] } else { files }
+      }))
+}
+
+pub fn Codes.add(edit self, file: Size, document: Document) {
+  proved require file == @samples.size
+  claim @samples == old @samples + [document] and identical(@options, old @options)
+
+  add_elements(edit @by_place, file, document.elements, @options)
+  @samples = proof_only(@samples + [document])
+  prove every place: Place, name: Text {
+    values_at(@by_place, place, name).describes(old @samples + [document], place, name)
+  } by {
+    still_describes(
+      values_at(old @by_place, place, name),
+      values_at(@by_place, place, name),
+      old @samples,
+      document,
+      place,
+      name,
+    )
+  }
+}
+
+fn add_elements(
+  edit by_place: Map<Place, ByName>,
+  file: Size,
+  elements: [Element],
+  options: CodeOptions,
+) {
+  proved require are_bounded(by_place, options)
+  claim are_bounded(by_place, options)
+  claim takes_in_elements(old by_place, by_place, file, elements)
+
+  for at, element in elements {
+    invariant are_bounded(by_place, options)
+    invariant takes_in_elements(old by_place, by_place, file, elements[..at])
+
+    if element.fields.all(field => field.kind == :empty) { continue }
+    add_fields(edit by_place.get_or_insert(element.place, Map()), file, element.fields, options)
+  }
+}
+
+spec fn takes_in_elements(
+  was: Map<Place, ByName>,
+  now: Map<Place, ByName>,
+  file: Int,
+  elements: [Element],
+) -> Bool {
+  every place: Place, name: Text {
+    takes_in(
+      values_at(was, place, name),
+      values_at(now, place, name),
+      file,
+      code => has_code(elements, place, name, code),
+    )
+  }
+}
+
+fn add_fields(edit by_name: ByName, file: Size, fields: [Field], options: CodeOptions) {
+  proved require every name: Text { values_for(by_name, name).is_bounded(name, options) }
+  claim every name: Text { values_for(by_name, name).is_bounded(name, options) }
+  claim takes_in_fields(old by_name, by_name, file, fields)
+
+  for at, field in fields {
+    invariant every name: Text { values_for(by_name, name).is_bounded(name, options) }
+    invariant takes_in_fields(old by_name, by_name, file, fields[..at])
+
     if field.kind == :empty { continue }
-    by_name.get_or_insert(field.name, Values {}).add(file, field, @options)
+    by_name.get_or_insert(field.name, Values {}).add(file, field, options)
+  }
+}
+
+spec fn takes_in_fields(was: ByName, now: ByName, file: Int, fields: [Field]) -> Bool {
+  every name: Text {
+    takes_in(
+      values_for(was, name),
+      values_for(now, name),
+      file,
+      code => gives_code(fields, name, code),
+    )
   }
 }
 
 fn Values.add(edit self, file: Size, field: Field, options: CodeOptions) {
+  proved require @is_bounded(field.name, options)
+  claim @is_bounded(field.name, options)
+  claim takes_in(old self, self, file, code => code == field.value)
+
   if @is_dropped { return }
 
   edit files = @by_code.get_or_insert(field.value, [])
   if files.last() != file { files.push(file) }
   is_over = @by_code.size > options.max_codes or field.value.size > longest_code
-  if is_over and not options.forces(field.name) { self = Values { is_dropped: true } }
+  if is_over and not options.forces(field.name) {
+    self = Values { is_dropped: true, dropped: proof_only(@by_code.keys()) }
+  }
+}
+
+pub proof fn complete_means(by_code: FilesByCode, samples: [Document], place: Place, name: Text) {
+  require is_complete(by_code, samples, place, name)
+  claim every code: Text { by_code.has(code) == is_code(samples, place, name, code) } by {
+    sightings.with_code_means(samples, place, name, code)
+    prove files_of(by_code, code) == files_with_code(samples, place, name, code)
+    if by_code.has(code) {
+      prove files_with_code(samples, place, name, code).has(by_code[code][0])
+    }
+  }
+}
+
+proof fn still_describes(
+  was: Values,
+  now: Values,
+  samples: [Document],
+  added: Document,
+  place: Place,
+  name: Text,
+) {
+  require was.describes(samples, place, name)
+  require takes_in(was, now, samples.size, code => has_code(added.elements, place, name, code))
+  claim now.describes(samples + [added], place, name)
+
+  prove (samples + [added])[samples.size] == added
+  prove every code: Text {
+    is_code(samples + [added], place, name, code)
+      == (is_code(samples, place, name, code) or has_code(added.elements, place, name, code))
+  }
+
+  if not was.is_dropped { complete_means(was.by_code, samples, place, name) }
+  if not now.is_dropped {
+    prove every code: Text {
+      files_of(now.by_code, code) == files_with_code(samples + [added], place, name, code)
+    } by {
+      sightings.with_code_means(samples, place, name, code)
+      prove not files_of(was.by_code, code).has(samples.size)
+      sightings.one_more_with_code(samples, added, place, name, code)
+    }
+  }
 }
 
 // Returns none if the field has no codes, or they were dropped.
-pub fn Codes.kept(self, place: Place, name: Str) -> read FilesByCode? {
+pub fn Codes.kept(self, place: Place, name: Text) -> read FilesByCode? {
+  claim if result is some(by_code) { is_complete(by_code, @samples, place, name) }
+
+  prove values_at(@by_place, place, name).describes(@samples, place, name)
   values = try (try @by_place.get(place)).get(name)
   if values.is_dropped { none } else { values.by_code }
 }
 
+// They're all of a field's codes, in order.
+pub spec fn are_codes(codes: [Text], samples: [Document], place: Place, name: Text) -> Bool {
+  codes.strictly_sorted((a, b) => a < b)
+    and every code: Text { codes.has(code) == is_code(samples, place, name, code) }
+}
+
+pub spec fn count_with_any(samples: [Document], place: Place, name: Text, codes: [Text]) -> Int {
+  samples.count(sample => any code in codes { has_code(sample.elements, place, name, code) })
+}
+
+pub spec fn count_with_text(samples: [Document], place: Place, name: Text) -> Int {
+  samples.count(sample => ever(sample.elements, place, :holds(name, :text)))
+}
+
+// They're all of a field's codes, and it has to get a list of them.
+spec fn make_a_list(
+  codes: [Text],
+  samples: [Document],
+  place: Place,
+  name: Text,
+  options: CodeOptions,
+) -> Bool {
+  files = count_with_any(samples, place, name, codes)
+  is_earned = are_few_and_short(codes, options)
+    and files >= 10 * codes.size
+    and count_with_text(samples, place, name) * 2 > files
+  not codes.is_empty()
+    and are_codes(codes, samples, place, name)
+    and (is_forced(options, name) or is_earned)
+}
+
+// It's the list that the field has to get, or is empty if there's none.
+pub spec fn is_right_list(
+  list: [Text],
+  samples: [Document],
+  place: Place,
+  name: Text,
+  options: CodeOptions,
+) -> Bool {
+  opaque
+  if list.is_empty() {
+    every codes: List<Text> { not make_a_list(codes, samples, place, name, options) }
+  } else {
+    make_a_list(list, samples, place, name, options)
+  }
+}
+
 // Returns a field's list, which is empty if it doesn't get one. `text_files` is how many files have
 // a value there whose kind is text.
-pub fn Codes.list(self, place: Place, name: Str, text_files: Size) -> List<Text> {
-  by_code = @kept(place, name) else return []
-  files = count_files(by_code, by_code.keys())
-  if @options.forces(name) or (files >= files_per_code * by_code.size and text_files * 2 > files) {
-    by_code.keys().sorted()
-  } else {
-    []
+pub fn Codes.list(self, place: Place, name: Text, text_files: Size) -> List<Text> {
+  proved require @samples.size <= Size.max_items()
+  proved require text_files == count_with_text(@samples, place, name)
+  claim is_right_list(result, @samples, place, name, @options)
+
+  spec values = values_at(@by_place, place, name)
+  prove values.is_bounded(name, @options) and values.describes(@samples, place, name)
+  by_code = @kept(place, name) else {
+    proof nothing_to_list(values, @samples, place, name, @options)
+    return []
   }
+
+  codes = by_code.keys().sorted()
+  proof complete_means(by_code, @samples, place, name)
+  proof permutation_distinct(codes, by_code.keys(), code => code)
+  prove are_codes(codes, @samples, place, name)
+  prove every other: List<Text> {
+    if are_codes(other, @samples, place, name) { identical(other, codes) }
+  } by {
+    same_members_sorted(other, codes, (a, b) => a < b)
+  }
+
+  files = files_with_any(by_code, codes)
+  proof union_means(files, by_code, codes, @samples, place, name)
+  is_earned = files.size >= files_per_code * codes.size and text_files * 2 > files.size
+  if is_earned or @options.forces(name) { codes } else { [] }
+}
+
+proof fn nothing_to_list(
+  values: Values,
+  samples: [Document],
+  place: Place,
+  name: Text,
+  options: CodeOptions,
+) {
+  require values.is_bounded(name, options), values.describes(samples, place, name)
+  require values.by_code.is_empty()
+  claim every codes: List<Text> { not make_a_list(codes, samples, place, name, options) } by {
+    if not values.is_dropped {
+      complete_means(values.by_code, samples, place, name)
+      if codes.size > 0 { prove not is_code(samples, place, name, codes[0]) }
+    } else if are_codes(codes, samples, place, name) {
+      pigeonhole(values.dropped, code => code, codes)
+    }
+  }
+}
+
+// However the same samples were ordered, a field gets the same list.
+pub proof fn lists_ignore_order(
+  left: List<Text>,
+  right: List<Text>,
+  a: [Document],
+  b: [Document],
+  place: Place,
+  name: Text,
+  options: CodeOptions,
+) {
+  require is_permutation(a, b)
+  require is_right_list(left, a, place, name, options),
+    is_right_list(right, b, place, name, options)
+  claim identical(left, right)
+
+  same_verdict(left, a, b, place, name, options)
+  same_verdict(right, a, b, place, name, options)
+  if not left.is_empty() and not right.is_empty() {
+    same_members_sorted(left, right, (x, y) => x < y)
+  }
+}
+
+proof fn same_verdict(
+  codes: [Text],
+  a: [Document],
+  b: [Document],
+  place: Place,
+  name: Text,
+  options: CodeOptions,
+) {
+  require is_permutation(a, b)
+  claim make_a_list(codes, a, place, name, options) == make_a_list(codes, b, place, name, options)
+
+  permutation_has_same_items(a, b)
+  prove every code: Text {
+    is_code(a, place, name, code) == is_code(b, place, name, code)
+  }
+
+  prove count_with_any(a, place, name, codes) == count_with_any(b, place, name, codes)
+  prove count_with_text(a, place, name) == count_with_text(b, place, name)
 }
 
 // The forced names that match no field with a code.
@@ -74,7 +410,49 @@ pub fn Codes.unmatched(self) -> List<Text> {
   )
 }
 
-// How many files have any of these codes.
-pub fn count_files(by_code: FilesByCode, codes: [Text]) -> Size {
-  Set.of(codes.flat_map(code => by_code[code])).size
+pub fn files_with_any(by_code: FilesByCode, codes: [Text]) -> Set<Size> {
+  claim is_union(result, by_code, codes)
+
+  var files = Set<Size>()
+  for at, code in codes {
+    invariant is_union(files, by_code, codes[..at])
+
+    files.extend(by_code[code])
+  }
+
+  files
+}
+
+pub spec fn is_union(files: Set<Size>, by_code: FilesByCode, codes: [Text]) -> Bool {
+  (every file in files.keys() {
+    any code in codes { files_of(by_code, code).has(file) }
+  })
+    and every code in codes {
+      by_code.get(code) is some(its) and every file in its { files.has(file) }
+    }
+}
+
+pub proof fn union_means(
+  files: Set<Size>,
+  by_code: FilesByCode,
+  codes: [Text],
+  samples: [Document],
+  place: Place,
+  name: Text,
+) {
+  require is_complete(by_code, samples, place, name), is_union(files, by_code, codes)
+  claim files.size == count_with_any(samples, place, name, codes)
+
+  prove every code in codes {
+    every file: Int {
+      files_of(by_code, code).has(file)
+        == (0 <= file < samples.size and has_code(samples[file].elements, place, name, code))
+    }
+  } by {
+    sightings.with_code_means(samples, place, name, code)
+  }
+
+  sightings.set_counted(files, samples, elements => any code in codes {
+    has_code(elements, place, name, code)
+  })
 }

@@ -3,10 +3,7 @@ import ./elements { document_place }
 // Each value is in a file of its own.
 fn kept_of(values: [Text], options: CodeOptions = CodeOptions {}) -> Int {
   var codes = Codes(options)
-  for file, value in values {
-    codes.add(file, Element { place: document_place, fields: [Field("a", value)] })
-  }
-
+  for file, value in values { codes.add(file, Document.parse("<a>{value}</a>")) }
   codes.by_place[document_place]["a"].by_code.size
 }
 

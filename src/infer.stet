@@ -28,6 +28,8 @@ pub fn infer(counts: Counts) -> Schema {
     }
   }
 
+  claim result.has_no_codes()
+
   // `rules_ignore_order` builds on this.
   claim is_made_from(result.rules, counts.tallies)
 
@@ -157,6 +159,7 @@ fn slot_for(tally: Tally, name: Text, step: Int) -> Slot {
 spec fn slot_fits(slot: Slot, name: Text, tally: Tally) -> Bool {
   slot.is_required == (tally.count(:has(name)) == tally.total)
     and slot.may_repeat == tally.by_fact.has(:repeats(name))
+    and slot.codes.is_empty()
     and every kind: Kind {
       slot.kinds.has(kind) == tally.by_fact.has(:holds(name, kind))
     }

@@ -3,13 +3,13 @@
 // It counts files and not elements. A discount on one item in a hundred is no mistake if most files
 // have one, and listing those files would help nobody.
 import ./check { Problem }
-import ./codes { FilesByCode }
+import ./codes { FilesByCode, count_with_any, is_code, is_complete }
 import ./elements { Document, Place, document_place }
 import ./facts { Fact }
 import ./kinds { Kind, accepts, kind_of }
 import ./order { Link, Member, arrange, cycles_in_order }
-import ./schema { Rule, Schema }
-import ./sightings { Sightings, files_at, files_lacking, files_showing, files_with_code }
+import ./schema { Rule, Schema, Slot }
+import ./sightings { Sightings, files_at, files_lacking, files_showing, files_with_code, has_code }
 import ./survey { Survey }
 
 // Half the files or more can't be the exception.
@@ -48,10 +48,32 @@ spec fn is_rare_in(samples: [Document], place: Place, shape: Problem, limit: Int
   0 < files_having(samples, place, shape).size * 100 <= chances(samples, place, shape) * limit
 }
 
+// How many files have one of the field's codes that's in at most `most` files.
+spec fn tail_size(samples: [Document], place: Place, name: Text, most: Int) -> Int {
+  opaque
+  samples.count(sample => any code: Text {
+    has_code(sample.elements, place, name, code)
+      and files_with_code(samples, place, name, code).size <= most
+  })
+}
+
+spec fn is_rare_code(
+  samples: [Document],
+  place: Place,
+  name: Text,
+  code: Text,
+  limit: Int,
+) -> Bool {
+  tail = tail_size(samples, place, name, files_with_code(samples, place, name, code).size)
+  not files_with_code(samples, place, name, code).is_empty()
+    and tail * 100 <= files_showing(samples, place, :has(name)).size * limit
+}
+
 spec fn Rarity.is_true_of(self, samples: [Document], limit: Int) -> Bool {
   @files == files_having(samples, @place, @shape)
     and @out_of == chances(samples, @place, @shape)
     and is_rare_in(samples, @place, @shape, limit)
+    and if @shape is :unlisted(name, code) { is_rare_code(samples, @place, name, code, limit) }
 }
 
 spec fn lists(found: [Rarity], place: Place, shape: Problem) -> Bool {
@@ -60,25 +82,77 @@ spec fn lists(found: [Rarity], place: Place, shape: Problem) -> Bool {
 
 // Each rare shape of this field is listed, apart from a missing root, and a kind that would pass as
 // a usual one.
-spec fn covers(
-  found: [Rarity],
-  samples: [Document],
-  place: Place,
-  name: Text,
-  kinds: [Kind],
-  limit: Int,
-) -> Bool {
-  has_kinds = every kind in kinds {
-    lists(found, place, :forbidden(:holds(name, kind))) or any usual in kinds {
-      accepts(usual, kind)
-        and not is_rare_in(samples, place, :forbidden(:holds(name, usual)), limit)
-    }
+spec fn covers(found: [Rarity], samples: [Document], place: Place, name: Text, limit: Int) -> Bool {
+  has_kinds = every kind: Kind {
+    not occurs(samples, place, name, kind)
+      or lists(found, place, :forbidden(:holds(name, kind)))
+      or any usual: Kind {
+        occurs(samples, place, name, usual)
+          and accepts(usual, kind)
+          and not is_rare_in(samples, place, :forbidden(:holds(name, usual)), limit)
+      }
   }
 
   has_kinds
     and lists_if_rare(found, samples, place, :forbidden(:has(name)), limit)
     and lists_if_rare(found, samples, place, :forbidden(:repeats(name)), limit)
     and (place == document_place or lists_if_rare(found, samples, place, :missing(name), limit))
+}
+
+spec fn occurs(samples: [Document], place: Place, name: Text, kind: Kind) -> Bool {
+  not files_showing(samples, place, :holds(name, kind)).is_empty()
+}
+
+// Each rare code of this field is listed, or else its kind is.
+spec fn covers_codes(
+  found: [Rarity],
+  samples: [Document],
+  place: Place,
+  name: Text,
+  limit: Int,
+) -> Bool {
+  every code: Text {
+    if is_rare_code(samples, place, name, code, limit) {
+      lists(found, place, :unlisted(name, code)) or lists_kind_of(found, place, name, code)
+    }
+  }
+}
+
+spec fn lists_kind_of(found: [Rarity], place: Place, name: Text, code: Text) -> Bool {
+  any kind: Kind {
+    is_kind_of(code, kind) and lists(found, place, :forbidden(:holds(name, kind)))
+  }
+}
+
+spec fn is_kind_of(code: Text, kind: Kind) -> Bool {
+  opaque
+  kind_of(code) returns _ and kind_of(code) == kind
+}
+
+spec fn covers_slot(
+  found: [Rarity],
+  samples: [Document],
+  place: Place,
+  name: Text,
+  slot: Slot,
+  limit: Int,
+) -> Bool {
+  opaque
+  covers(found, samples, place, name, limit)
+    and (slot.codes.is_empty() or covers_codes(found, samples, place, name, limit))
+}
+
+// What's covered stays so, as the list grows or is sorted.
+proof fn stays_covered(was: [Rarity], now: [Rarity], samples: [Document], limit: Int) {
+  require every place: Place, shape: Problem {
+    if lists(was, place, shape) { lists(now, place, shape) }
+  }
+
+  claim every place: Place, name: Text, slot: Slot {
+    if covers_slot(was, samples, place, name, slot, limit) {
+      covers_slot(now, samples, place, name, slot, limit)
+    }
+  }
 }
 
 spec fn lists_if_rare(
@@ -97,7 +171,7 @@ pub fn rarities(schema: Schema, survey: Survey, limit: Percent) -> List<Rarity> 
   claim every rarity in result { rarity.is_true_of(survey.samples, limit) }
   claim every place, rule in schema.rules {
     every name, slot in rule.slots {
-      covers(result, survey.samples, place, name, slot.kinds, limit)
+      covers_slot(result, survey.samples, place, name, slot, limit)
     }
   }
 
@@ -107,63 +181,77 @@ pub fn rarities(schema: Schema, survey: Survey, limit: Percent) -> List<Rarity> 
     invariant every rarity in found { rarity.is_true_of(survey.samples, limit) }
     invariant every done in places[..at] {
       every name, slot in schema.rules[done].slots {
-        covers(found, survey.samples, done, name, slot.kinds, limit)
+        covers_slot(found, survey.samples, done, name, slot, limit)
       }
     }
 
     rule = schema.rules[place]
-    found.append(rare_fields(place, rule, survey, limit))
+    spec earlier = found
+    fields = rare_fields(place, rule, survey, limit)
+    found.extend(fields)
     found.append(rare_orders(place, rule, survey, limit))
+    proof stays_covered(earlier, found, survey.samples, limit)
+    proof stays_covered(fields, found, survey.samples, limit)
   }
 
   prove every place, rule in schema.rules {
-    every name, slot in rule.slots {
-      covers(found, survey.samples, place, name, slot.kinds, limit)
-    }
+    every name, slot in rule.slots { covers_slot(found, survey.samples, place, name, slot, limit) }
   }
 
   spec unsorted = found
   found.sort_by(rarity => rarity.files.size)
-  prove every place: Place, shape: Problem {
-    lists(found, place, shape) == lists(unsorted, place, shape)
-  }
-
+  proof stays_covered(unsorted, found, survey.samples, limit)
   found
 }
 
 fn rare_fields(place: Place, rule: Rule, survey: Survey, limit: Percent) -> List<Rarity> {
   claim every rarity in result { rarity.is_true_of(survey.samples, limit) }
   claim every name, slot in rule.slots {
-    covers(result, survey.samples, place, name, slot.kinds, limit)
+    covers_slot(result, survey.samples, place, name, slot, limit)
   }
 
-  seen = survey.sightings[place]
   var found = List<Rarity>()
   for name, slot in rule.slots {
     // The fields that are done stay covered as the list grows.
     invariant every done, its in rule.slots {
-      _rest.has(done) or covers(found, survey.samples, place, done, its.kinds, limit)
+      _rest.has(done) or covers_slot(found, survey.samples, place, done, its, limit)
     }
 
-    others = rare_shapes_of(place, name, seen.kinds_of(name), seen, limit, survey.samples)
-    found.extend(others)
-    if not slot.codes.is_empty() { found.append(rare_codes(place, name, others, survey, limit)) }
+    spec earlier = found
+    more = rare_in_slot(place, name, slot, survey, limit)
+    found.extend(more)
+    proof stays_covered(earlier, found, survey.samples, limit)
+    proof stays_covered(more, found, survey.samples, limit)
   }
 
   found
 }
 
+fn rare_in_slot(
+  place: Place,
+  name: Text,
+  slot: Slot,
+  survey: Survey,
+  limit: Percent,
+) -> List<Rarity> {
+  claim every rarity in result { rarity.is_true_of(survey.samples, limit) }
+  claim covers_slot(result, survey.samples, place, name, slot, limit)
+
+  others = rare_shapes_of(place, name, survey.sightings[place], limit, survey.samples)
+  if slot.codes.is_empty() { return others }
+  others + rare_codes(place, name, others, survey, limit)
+}
+
 fn rare_shapes_of(
   place: Place,
   name: Text,
-  kinds: [Kind],
   seen: Sightings,
   limit: Percent,
   samples: ProofOnly<List<Document>>,
 ) -> List<Rarity> {
   proved require seen.describes(samples, place)
   claim every rarity in result { rarity.is_true_of(samples, limit) }
-  claim covers(result, samples, place, name, kinds, limit)
+  claim covers(result, samples, place, name, limit)
 
   var found = List<Rarity>()
   having = seen.showing(:has(name))
@@ -179,6 +267,8 @@ fn rare_shapes_of(
     found.push(Rarity { place, shape: :missing(name), files: seen.lacking(name), out_of })
   }
 
+  kinds = seen.kinds_of(name)
+  prove every kind: Kind { kinds.has(kind) == occurs(samples, place, name, kind) }
   usual_kinds =
     kinds.filter(kind => not is_rare(seen.showing(:holds(name, kind)).size, having.size, limit))
   odd_kinds = kinds.filter(kind => not usual_kinds.any(usual => accepts(usual, kind)))
@@ -213,30 +303,128 @@ fn rare_codes(
   survey: Survey,
   limit: Percent,
 ) -> List<Rarity> {
+  claim every rarity in result { rarity.is_true_of(survey.samples, limit) }
+  claim every code: Text {
+    if is_rare_code(survey.samples, place, name, code, limit) {
+      lists(result, place, :unlisted(name, code)) != lists_kind_of(others, place, name, code)
+    }
+  }
+
   by_code = survey.codes.kept(place, name) else panic("a list is made from codes that were kept")
-  out_of = survey.sightings[place].showing(:has(name)).size
-  most = rare_ceiling(by_code, out_of, limit)
-  by_code.keys()
-    .filter(code => by_code[code].size <= most and not has_kind_of(others, name, code))
-    .sorted()
-    .map(code => Rarity { place, shape: :unlisted(name, code), files: by_code[code], out_of })
+  seen = survey.sightings[place]
+  prove seen.describes(survey.samples, place)
+  out_of = seen.showing(:has(name)).size
+  tail = rare_tail(place, name, by_code, out_of, limit, survey.samples)
+
+  var found = List<Rarity>()
+  for at, next in tail {
+    invariant every rarity in found { rarity.is_true_of(survey.samples, limit) }
+    invariant every code: Text {
+      lists(found, place, :unlisted(name, code))
+        == (tail[..at].has(code) and not lists_kind_of(others, place, name, code))
+    }
+
+    if has_kind_of(others, place, name, next) { continue }
+    proof in_own_tail(survey.samples, place, name, next)
+    found.push(Rarity { place, shape: :unlisted(name, next), files: by_code[next], out_of })
+  }
+
+  found
 }
 
-fn has_kind_of(found: [Rarity], name: Text, code: Text) -> Bool {
+fn has_kind_of(found: [Rarity], place: Place, name: Text, code: Text) -> Bool {
+  claim result == lists_kind_of(found, place, name, code)
+
   kind = kind_of(code)
-  found.any(rarity => rarity.shape == :forbidden(:holds(name, kind)))
+  prove every other: Kind { is_kind_of(code, other) == (other == kind) }
+  found.any(rarity => rarity.place == place and rarity.shape == :forbidden(:holds(name, kind)))
 }
 
-// The most files that any rare code is in, or 0 if none is rare. A code is judged together with all
-// that are in no more files, so that a long tail of proper codes isn't rare.
-fn rare_ceiling(by_code: FilesByCode, out_of: Int, limit: Percent) -> Int {
-  counts = Set.of(by_code.map((_, files) => files.size)).keys().sorted()
-  rare_counts = counts.partition_point(count => {
-    tail = by_code.keys().filter(code => by_code[code].size <= count)
-    is_rare(codes.count_files(by_code, tail), out_of, limit)
-  })
+// The rare codes, in order. A code is judged together with all that are in no more files, so that a
+// long tail of proper codes isn't rare.
+fn rare_tail(
+  place: Place,
+  name: Text,
+  by_code: FilesByCode,
+  out_of: Size,
+  limit: Percent,
+  samples: ProofOnly<List<Document>>,
+) -> List<Text> {
+  proved require samples.size <= Size.max_items() and is_complete(by_code, samples, place, name)
+  proved require out_of == files_showing(samples, place, :has(name)).size
+  claim every code: Text {
+    result.has(code) == is_rare_code(samples, place, name, code, limit)
+  }
 
-  if rare_counts == 0 { 0 } else { counts[rare_counts - 1] }
+  // Tails only grow, so this bisects for the most files that a rare code can be in.
+  var most = 0, too_many = out_of * limit / 100 + 1
+  while too_many - most > 1 {
+    invariant 0 <= most < too_many
+    invariant most == 0 or tail_size(samples, place, name, most) * 100 <= out_of * limit
+    invariant max(too_many, tail_size(samples, place, name, too_many)) * 100 > out_of * limit
+
+    middle = (most + too_many) / 2
+    tail = codes_up_to(by_code, middle)
+    together = codes.files_with_any(by_code, tail)
+    proof codes.union_means(together, by_code, tail, samples, place, name)
+    proof tail_means(by_code, tail, samples, place, name, middle)
+    if together.size * 100 <= out_of * limit { most = middle } else { too_many = middle }
+  }
+
+  prove every code: Text {
+    is_rare_code(samples, place, name, code, limit)
+      == (0 < files_with_code(samples, place, name, code).size <= most)
+  } by {
+    in_own_tail(samples, place, name, code)
+    tails_grow(samples, place, name, files_with_code(samples, place, name, code).size, most)
+    tails_grow(samples, place, name, too_many, files_with_code(samples, place, name, code).size)
+  }
+
+  codes_up_to(by_code, most).sorted()
+}
+
+fn codes_up_to(by_code: FilesByCode, most: Int) -> List<Text> {
+  claim are_up_to(result, by_code, most)
+
+  by_code.keys().filter(code => by_code[code].size <= most)
+}
+
+spec fn are_up_to(tail: [Text], by_code: FilesByCode, most: Int) -> Bool {
+  every code: Text {
+    tail.has(code) == (by_code.get(code) is some(files) and files.size <= most)
+  }
+}
+
+proof fn tail_means(
+  by_code: FilesByCode,
+  tail: [Text],
+  samples: [Document],
+  place: Place,
+  name: Text,
+  most: Int,
+) {
+  require is_complete(by_code, samples, place, name), are_up_to(tail, by_code, most)
+  claim count_with_any(samples, place, name, tail) == tail_size(samples, place, name, most)
+
+  codes.complete_means(by_code, samples, place, name)
+  prove every code: Text {
+    tail.has(code)
+      == (is_code(samples, place, name, code)
+        and files_with_code(samples, place, name, code).size <= most)
+  }
+}
+
+proof fn tails_grow(samples: [Document], place: Place, name: Text, fewer: Int, more: Int) {
+  claim if fewer <= more {
+    tail_size(samples, place, name, fewer) <= tail_size(samples, place, name, more)
+  }
+}
+
+proof fn in_own_tail(samples: [Document], place: Place, name: Text, code: Text) {
+  spec own = files_with_code(samples, place, name, code).size
+  claim own <= tail_size(samples, place, name, own)
+
+  sightings.with_code_counted(samples, place, name, code)
 }
 
 // A rule only allows "any order" where samples disagreed, so the culprits are inside those groups.

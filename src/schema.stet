@@ -36,14 +36,85 @@ pub data FieldList { place: Place, name: Text, codes: List<Text> }
 
 // Each list takes the place of its field's kinds, apart from `empty`.
 pub fn Schema.with_lists(take self, lists: [FieldList]) -> Schema {
-  for list in lists {
-    if list.codes.is_empty() { continue }
-    edit slot = @rules[list.place].slots[list.name]
-    slot.kinds.retain(kind => kind == :empty)
-    slot.codes = Set.of(list.codes)
+  proved require @has_no_codes()
+  claim result.adds_lists_to(old self) and result.has_lists(lists)
+
+  for at, list in lists {
+    invariant @adds_lists_to(old self) and @has_lists(lists[..at])
+
+    if not list.codes.is_empty() { @rules[list.place].slots[list.name].set_list(list.codes) }
   }
 
   self
+}
+
+fn Slot.set_list(edit self, codes: [Text]) {
+  claim @is_list_for(old self) and @has_just(codes)
+
+  @kinds.retain(kind => kind == :empty)
+  @codes = Set.of(codes)
+}
+
+pub spec fn Slot.has_just(self, codes: [Text]) -> Bool {
+  opaque
+  @codes.is_empty() == codes.is_empty() and every code: Text { @codes.has(code) == codes.has(code) }
+}
+
+spec fn Slot.is_list_for(self, plain: Slot) -> Bool {
+  @is_required == plain.is_required
+    and @may_repeat == plain.may_repeat
+    and @step == plain.step
+    and every kind: Kind {
+      @kinds.has(kind) == (kind == :empty and plain.kinds.has(kind))
+    }
+}
+
+pub spec fn Schema.has_no_codes(self) -> Bool {
+  every _, rule in @rules {
+    every _, slot in rule.slots { slot.codes.is_empty() }
+  }
+}
+
+pub spec fn Rule.adds_lists_to(self, plain: Rule) -> Bool {
+  (every name: Text { @slots.has(name) == plain.slots.has(name) }) and every name, slot in @slots {
+    plain.slots.get(name) is some(was)
+      and if slot.codes.is_empty() { identical(slot, was) } else { slot.is_list_for(was) }
+  }
+}
+
+// It says just what `plain` does, except where codes have taken the place of kinds.
+pub spec fn Schema.adds_lists_to(self, plain: Schema) -> Bool {
+  (every place: Place { @rules.has(place) == plain.rules.has(place) })
+    and every place, rule in @rules {
+      plain.rules.get(place) is some(was) and rule.adds_lists_to(was)
+    }
+}
+
+pub spec fn Schema.has_lists(self, lists: [FieldList]) -> Bool {
+  every place, rule in @rules {
+    every name, slot in rule.slots {
+      if any list in lists { list.place == place and list.name == name } {
+        any list in lists {
+          list.place == place and list.name == name and slot.has_just(list.codes)
+        }
+      } else {
+        slot.codes.is_empty()
+      }
+    }
+  }
+}
+
+// Fields still pass once there are lists, so long as those have their values.
+pub proof fn lists_allow(rule: Rule, plain: Rule, fields: [Field]) {
+  require rule.adds_lists_to(plain), plain.allows(fields)
+  require every _, slot in plain.slots { slot.codes.is_empty() }
+  require every field in fields {
+    if rule.slots.get(field.name) is some(slot) {
+      slot.codes.is_empty() or field.kind == :empty or slot.codes.has(field.value)
+    }
+  }
+
+  claim rule.allows(fields)
 }
 
 // A Map remembers the order in which its keys arrived. This forgets the order of the places.

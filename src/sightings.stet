@@ -1,7 +1,7 @@
 // Remembers which files showed each fact. Files are numbered as they're added, so every list of
 // them is in ascending order.
 import ./counts { Counts, Tally, tally_means }
-import ./elements { Document, Element, Place }
+import ./elements { Document, Element, Field, Place }
 import ./facts { Fact, ever, invariably }
 import ./kinds { Kind }
 
@@ -32,11 +32,15 @@ pub spec fn files_showing(samples: [Document], place: Place, fact: Fact) -> [Int
   files_where(samples, elements => ever(elements, place, fact))
 }
 
+pub spec fn gives_code(fields: [Field], name: Text, code: Text) -> Bool {
+  any field in fields {
+    field.name == name and field.value == code and field.kind != :empty
+  }
+}
+
 pub spec fn has_code(elements: [Element], place: Place, name: Text, code: Text) -> Bool {
   any element in elements {
-    element.place == place and any field in element.fields {
-      field.name == name and field.value == code and field.kind != :empty
-    }
+    element.place == place and gives_code(element.fields, name, code)
   }
 }
 
@@ -165,6 +169,10 @@ pub fn Sightings.showing(self, fact: Fact) -> [Size] {
 
 // The kinds that a field had. Its slot doesn't have them all, if it has a list of codes.
 pub fn Sightings.kinds_of(self, name: Str) -> List<Kind> {
+  claim every kind: Kind {
+    result.has(kind) == not @showing(:holds(name, kind)).is_empty()
+  }
+
   Kind.all.filter(kind => not @showing(:holds(name, kind)).is_empty())
 }
 
@@ -262,7 +270,7 @@ proof fn nothing_at(samples: [Document], place: Place) {
   }
 }
 
-spec fn only_if(is_wanted: Bool, file: Int) -> [Int] {
+pub spec fn only_if(is_wanted: Bool, file: Int) -> [Int] {
   if is_wanted { [file] } else { [] }
 }
 
@@ -305,4 +313,84 @@ proof fn last_is_added(samples: [Document], file: Int, passes: fn([Element]) -> 
     at => passes(samples[at].elements),
     at => passes(samples[..file][at].elements),
   )
+}
+
+pub proof fn one_more_with_code(
+  samples: [Document],
+  added: Document,
+  place: Place,
+  name: Text,
+  code: Text,
+) {
+  claim files_with_code(samples + [added], place, name, code)
+    == files_with_code(samples, place, name, code)
+      + only_if(has_code(added.elements, place, name, code), samples.size)
+
+  prove identical((samples + [added])[..samples.size], samples)
+
+  last_is_added(samples + [added], samples.size, elements => has_code(elements, place, name, code))
+}
+
+pub proof fn with_code_means(samples: [Document], place: Place, name: Text, code: Text) {
+  claim every file: Int {
+    files_with_code(samples, place, name, code).has(file)
+      == (0 <= file < samples.size and has_code(samples[file].elements, place, name, code))
+  }
+}
+
+pub proof fn with_code_counted(samples: [Document], place: Place, name: Text, code: Text) {
+  claim files_with_code(samples, place, name, code).size
+    == samples.count(sample => has_code(sample.elements, place, name, code))
+
+  files_counted(samples, elements => has_code(elements, place, name, code))
+}
+
+pub proof fn showing_counted(samples: [Document], place: Place, fact: Fact) {
+  claim files_showing(samples, place, fact).size
+    == samples.count(sample => ever(sample.elements, place, fact))
+
+  files_counted(samples, elements => ever(elements, place, fact))
+}
+
+// A set of the files that pass a test is as large as their count.
+pub proof fn set_counted(files: Set<Size>, samples: [Document], passes: fn([Element]) -> Bool) {
+  require every file in files.keys() { file < samples.size and passes(samples[file].elements) }
+  require every file, sample in samples {
+    if passes(sample.elements) {
+      any other in files.keys() { other == file }
+    }
+  }
+
+  claim files.size == samples.count(sample => passes(sample.elements))
+
+  spec wanted = files_where(samples, passes)
+  files_counted(samples, passes)
+  prove every file: Int {
+    wanted.has(file) == (0 <= file < samples.size and passes(samples[file].elements))
+  }
+
+  same_size(files, wanted)
+}
+
+proof fn same_size(files: Set<Size>, wanted: [Int]) {
+  require wanted.all_distinct(file => file)
+  require every file in files.keys() { wanted.has(file) }
+  require every file in wanted {
+    any other in files.keys() { other == file }
+  }
+
+  claim files.size == wanted.size
+
+  spec numbers = files.keys().map(file => Int(file))
+  pigeonhole(numbers, file => file, wanted)
+  pigeonhole(wanted, file => file, numbers)
+}
+
+proof fn files_counted(samples: [Document], passes: fn([Element]) -> Bool) {
+  claim files_where(samples, passes).size == samples.count(sample => passes(sample.elements))
+
+  if samples.size > 0 {
+    last_is_added(samples, samples.size - 1, passes)
+    files_counted(samples[..samples.size - 1], passes)
+  }
 }

@@ -1,5 +1,5 @@
 // All that's kept of the samples, and the schema's text that comes from it.
-import ./codes { CodeOptions, Codes }
+import ./codes { CodeOptions, Codes, is_code, is_right_list, lists_ignore_order }
 import ./counts { Counts, order_leaves_no_trace }
 import ./elements { Document, Element, Place, document_place }
 import ./etree { Prefix }
@@ -8,7 +8,7 @@ import ./infer { infer, rules_ignore_order }
 import ./kinds { Kind }
 import ./names { Namespaces }
 import ./reader { read_schema }
-import ./schema { FieldList, Schema, equal_schemas_sort_alike }
+import ./schema { FieldList, Schema, equal_schemas_sort_alike, lists_allow }
 import ./sightings { Sightings, describe_all }
 import ./writer
 
@@ -23,7 +23,7 @@ pub type Survey {
   pub readonly samples: ProofOnly<List<Document>> = proof_only([]),
 }
   claim @files.size == @samples.size
-  claim describe_all(@sightings, @samples)
+  claim describe_all(@sightings, @samples) and @codes.samples == @samples
   claim @counts.seen == elements_of(@samples) and @examples.seen == elements_of(@samples)
   claim every prefix: Prefix {
     @prefixes.has(prefix) == any sample in @samples { sample.prefixes.has(prefix) }
@@ -35,6 +35,7 @@ spec fn elements_of(samples: [Document]) -> [Element] {
 
 pub fn Survey.new(options: CodeOptions = CodeOptions {}) -> Survey {
   claim result.files.is_empty() and result.counts.seen.is_empty()
+  claim identical(result.codes.options, options)
 
   Survey {
     files: [],
@@ -49,6 +50,7 @@ pub fn Survey.new(options: CodeOptions = CodeOptions {}) -> Survey {
 pub fn Survey.add(edit self, file_name: Str, document: Document) {
   claim @files == old @files + [file_name] and @samples == old @samples + [document]
   claim @counts.seen == old @counts.seen + document.elements
+  claim identical(@codes.options, old @codes.options)
 
   in_file = Counts.of(document.elements)
   @counts.add_all(in_file)
@@ -58,9 +60,9 @@ pub fn Survey.add(edit self, file_name: Str, document: Document) {
     invariant @examples.seen == old @examples.seen + document.elements[..at]
 
     @examples.add(element)
-    @codes.add(@files.size, element)
   }
 
+  @codes.add(@files.size, document)
   @prefixes.extend(document.prefixes)
   @files.push(file_name)
 }
@@ -79,16 +81,27 @@ data Outline {
 pub fn Survey.learn(self) -> Learned {
   require @files.size > 0
   claim every element in @counts.seen { result.schema.allows(element) }
-  claim result.schema
-    == infer(@counts).sorted().with_lists(@lists(fields_of(infer(@counts).sorted())))
+  claim result.schema.adds_lists_to(infer(@counts)) and @has_right_lists(result.schema)
   claim read_schema(result.text).schema == result.schema
 
   @outline().written()
 }
 
+// A field has a list exactly if the rules give it one, and that has just the samples' codes.
+spec fn Survey.has_right_lists(self, schema: Schema) -> Bool {
+  every place, rule in schema.rules {
+    every name, slot in rule.slots {
+      any list: List<Text> {
+        slot.has_just(list) and is_right_list(list, @samples, place, name, @codes.options)
+      }
+    }
+  }
+}
+
 // The same documents in any order, and under any names, give the same text byte for byte.
 pub proof fn order_never_matters(a: Survey, b: Survey) {
   require is_permutation(a.samples, b.samples), a.files.size > 0
+  require identical(a.codes.options, b.codes.options)
   claim if a.learn() returns first {
     if b.learn() returns second { first.text == second.text }
   }
@@ -113,14 +126,26 @@ fn Outline.written(take self) -> Learned {
 }
 
 fn Survey.outline(self) -> Outline {
-  schema = infer(@counts).sorted()
-  roots = schema.rules[document_place].slots.keys()
+  claim every element in @counts.seen { result.schema.allows(element) }
+  claim result.schema.adds_lists_to(infer(@counts)) and @has_right_lists(result.schema)
+
+  plain = infer(@counts).sorted()
+  roots = plain.rules[document_place].slots.keys()
   commonest_root = commonest(@root_counts(roots))
-  lists = @lists(fields_of(schema))
+  fields = fields_of(plain)
+  lists = @lists(fields)
   comments = @comments(lists)
+  spec before = plain
+  schema = plain.with_lists(lists)
+  proof lists_are_right(self, schema, before, fields, lists)
+  prove @has_right_lists(schema)
+  prove every element in @counts.seen { schema.allows(element) } by {
+    still_passes(self, schema, before, element)
+  }
+
   Outline {
     file_count: @files.size,
-    schema: schema.with_lists(lists),
+    schema,
     commonest_root,
     prefixes: @prefixes.keys().sorted(),
     comments,
@@ -137,21 +162,47 @@ fn commonest(roots: [(Text, Int)]) -> Text {
   root
 }
 
+spec fn are_fields_of(fields: [(Place, Text)], schema: Schema) -> Bool {
+  every place, rule in schema.rules {
+    every name, _ in rule.slots { fields.has((place, name)) }
+  }
+}
+
 fn fields_of(schema: Schema) -> List<(Place, Text)> {
+  claim are_fields_of(result, schema)
+
   var fields = List<(Place, Text)>()
   for place, rule in schema.rules {
-    for name, _ in rule.slots { fields.push((place, name)) }
+    invariant every done, its in schema.rules {
+      _rest.has(done) or every name, _ in its.slots { fields.has((done, name)) }
+    }
+
+    fields.append(rule.slots.keys().map(name => (place, name)))
   }
 
   fields
 }
 
+spec fn Survey.are_lists_of(self, lists: [FieldList], fields: [(Place, Text)]) -> Bool {
+  lists.size == fields.size and every at, list in lists {
+    (list.place, list.name) == fields[at]
+      and is_right_list(list.codes, @samples, list.place, list.name, @codes.options)
+  }
+}
+
 fn Survey.lists(self, fields: [(Place, Text)]) -> List<FieldList> {
+  claim @are_lists_of(result, fields)
+
   fields.map(((place, name)) => FieldList { place, name, codes: @list(place, name) })
 }
 
-fn Survey.list(self, place: Place, name: Str) -> List<Text> {
-  @codes.list(place, name, @sightings[place].showing(:holds(name, :text)).size)
+fn Survey.list(self, place: Place, name: Text) -> List<Text> {
+  claim is_right_list(result, @samples, place, name, @codes.options)
+
+  seen = @sightings[place]
+  prove seen.describes(@samples, place)
+  proof sightings.showing_counted(@samples, place, :holds(name, :text))
+  @codes.list(place, name, seen.showing(:holds(name, :text)).size)
 }
 
 fn Survey.comments(self, fields: [FieldList]) -> List<((Place, Text), Text)> {
@@ -178,8 +229,62 @@ fn Survey.comment(self, field: FieldList) -> Text {
   remarks.join(", ")
 }
 
+proof fn lists_are_right(
+  survey: Survey,
+  schema: Schema,
+  plain: Schema,
+  fields: List<(Place, Text)>,
+  lists: List<FieldList>,
+) {
+  require are_fields_of(fields, plain), survey.are_lists_of(lists, fields)
+  require schema.adds_lists_to(plain), schema.has_lists(lists)
+  claim survey.has_right_lists(schema)
+
+  prove are_fields_of(fields, schema)
+  prove every at, field in fields { lists[at].place == field.0 and lists[at].name == field.1 }
+  prove every field in fields {
+    any list in lists { list.place == field.0 and list.name == field.1 }
+  }
+}
+
+proof fn still_passes(survey: Survey, schema: Schema, plain: Schema, element: Element) {
+  require survey.counts.seen.has(element), plain.allows(element), plain.has_no_codes()
+  require schema.adds_lists_to(plain), survey.has_right_lists(schema)
+  claim schema.allows(element)
+
+  prove any sample in survey.samples { sample.elements.has(element) }
+  prove every field in element.fields {
+    field.kind == :empty or is_code(survey.samples, element.place, field.name, field.value)
+  }
+
+  if schema.rules.get(element.place) is some(rule) {
+    lists_allow(rule, plain.rules[element.place], element.fields)
+  }
+}
+
+proof fn same_lists(a: Survey, b: Survey, fields: [(Place, Text)]) {
+  require is_permutation(a.samples, b.samples), identical(a.codes.options, b.codes.options)
+  claim if a.lists(fields) returns first {
+    if b.lists(fields) returns second { identical(first, second) }
+  }
+
+  if a.lists(fields) returns left and b.lists(fields) returns right {
+    prove every at, field in fields { identical(left[at].codes, right[at].codes) } by {
+      lists_ignore_order(
+        left[at].codes,
+        right[at].codes,
+        a.samples,
+        b.samples,
+        field.0,
+        field.1,
+        a.codes.options,
+      )
+    }
+  }
+}
+
 proof fn same_outline(a: Survey, b: Survey) {
-  require is_permutation(a.samples, b.samples)
+  require is_permutation(a.samples, b.samples), identical(a.codes.options, b.codes.options)
   claim if a.outline() returns first {
     if b.outline() returns second { identical(first, second) }
   }
@@ -194,6 +299,7 @@ proof fn same_outline(a: Survey, b: Survey) {
     }
 
     equal_schemas_sort_alike(left, right)
+    same_lists(a, b, fields_of(left.sorted()))
     same_comments(a, b, a.lists(fields_of(left.sorted())))
     same_root_counts(a, b, left.sorted().rules[document_place].slots.keys())
   }
