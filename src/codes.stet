@@ -217,13 +217,7 @@ fn Values.add(edit self, file: Size, field: Field, options: CodeOptions) {
 
 pub proof fn complete_means(by_code: FilesByCode, samples: [Document], place: Place, name: Text) {
   require is_complete(by_code, samples, place, name)
-  claim every code: Text { by_code.has(code) == is_code(samples, place, name, code) } by {
-    sightings.with_code_means(samples, place, name, code)
-    prove files_of(by_code, code) == files_with_code(samples, place, name, code)
-    if by_code.has(code) {
-      prove files_with_code(samples, place, name, code).has(by_code[code][0])
-    }
-  }
+  claim every code: Text { by_code.has(code) == is_code(samples, place, name, code) }
 }
 
 proof fn still_describes(
@@ -237,12 +231,6 @@ proof fn still_describes(
   require was.describes(samples, place, name)
   require takes_in(was, now, samples.size, code => has_code(added.elements, place, name, code))
   claim now.describes(samples + [added], place, name)
-
-  prove (samples + [added])[samples.size] == added
-  prove every code: Text {
-    is_code(samples + [added], place, name, code)
-      == (is_code(samples, place, name, code) or has_code(added.elements, place, name, code))
-  }
 
   if not was.is_dropped { complete_means(was.by_code, samples, place, name) }
   if not now.is_dropped {
@@ -260,7 +248,6 @@ proof fn still_describes(
 pub fn Codes.kept(self, place: Place, name: Text) -> read FilesByCode? {
   claim if result is some(by_code) { is_complete(by_code, @samples, place, name) }
 
-  prove values_at(@by_place, place, name).describes(@samples, place, name)
   values = try (try @by_place.get(place)).get(name)
   if values.is_dropped { none } else { values.by_code }
 }
@@ -393,14 +380,6 @@ proof fn same_verdict(
 ) {
   require is_permutation(a, b)
   claim make_a_list(codes, a, place, name, options) == make_a_list(codes, b, place, name, options)
-
-  permutation_has_same_items(a, b)
-  prove every code: Text {
-    is_code(a, place, name, code) == is_code(b, place, name, code)
-  }
-
-  prove count_with_any(a, place, name, codes) == count_with_any(b, place, name, codes)
-  prove count_with_text(a, place, name) == count_with_text(b, place, name)
 }
 
 // The forced names that match no field with a code.

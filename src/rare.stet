@@ -217,10 +217,8 @@ fn rare_fields(place: Place, rule: Rule, survey: Survey, limit: Percent) -> List
       _rest.has(done) or covers_slot(found, survey.samples, place, done, its, limit)
     }
 
-    spec earlier = found
     more = rare_in_slot(place, name, slot, survey, limit)
     found.extend(more)
-    proof stays_covered(earlier, found, survey.samples, limit)
     proof stays_covered(more, found, survey.samples, limit)
   }
 
@@ -336,7 +334,6 @@ fn has_kind_of(found: [Rarity], place: Place, name: Text, code: Text) -> Bool {
   claim result == lists_kind_of(found, place, name, code)
 
   kind = kind_of(code)
-  prove every other: Kind { is_kind_of(code, other) == (other == kind) }
   found.any(rarity => rarity.place == place and rarity.shape == :forbidden(:holds(name, kind)))
 }
 
@@ -359,7 +356,6 @@ fn rare_tail(
   // Tails only grow, so this bisects for the most files that a rare code can be in.
   var most = 0, too_many = out_of * limit / 100 + 1
   while too_many - most > 1 {
-    invariant 0 <= most < too_many
     invariant most == 0 or tail_size(samples, place, name, most) * 100 <= out_of * limit
     invariant max(too_many, tail_size(samples, place, name, too_many)) * 100 > out_of * limit
 
@@ -375,6 +371,7 @@ fn rare_tail(
     is_rare_code(samples, place, name, code, limit)
       == (0 < files_with_code(samples, place, name, code).size <= most)
   } by {
+    // A code's tail is no longer than one that's rare, or no shorter than one that isn't.
     in_own_tail(samples, place, name, code)
     tails_grow(samples, place, name, files_with_code(samples, place, name, code).size, most)
     tails_grow(samples, place, name, too_many, files_with_code(samples, place, name, code).size)
@@ -423,8 +420,6 @@ proof fn tails_grow(samples: [Document], place: Place, name: Text, fewer: Int, m
 proof fn in_own_tail(samples: [Document], place: Place, name: Text, code: Text) {
   spec own = files_with_code(samples, place, name, code).size
   claim own <= tail_size(samples, place, name, own)
-
-  sightings.with_code_counted(samples, place, name, code)
 }
 
 // A rule only allows "any order" where samples disagreed, so the culprits are inside those groups.

@@ -326,8 +326,6 @@ pub proof fn one_more_with_code(
     == files_with_code(samples, place, name, code)
       + only_if(has_code(added.elements, place, name, code), samples.size)
 
-  prove identical((samples + [added])[..samples.size], samples)
-
   last_is_added(samples + [added], samples.size, elements => has_code(elements, place, name, code))
 }
 
@@ -338,18 +336,9 @@ pub proof fn with_code_means(samples: [Document], place: Place, name: Text, code
   }
 }
 
-pub proof fn with_code_counted(samples: [Document], place: Place, name: Text, code: Text) {
-  claim files_with_code(samples, place, name, code).size
-    == samples.count(sample => has_code(sample.elements, place, name, code))
-
-  files_counted(samples, elements => has_code(elements, place, name, code))
-}
-
 pub proof fn showing_counted(samples: [Document], place: Place, fact: Fact) {
   claim files_showing(samples, place, fact).size
     == samples.count(sample => ever(sample.elements, place, fact))
-
-  files_counted(samples, elements => ever(elements, place, fact))
 }
 
 // A set of the files that pass a test is as large as their count.
@@ -364,7 +353,6 @@ pub proof fn set_counted(files: Set<Size>, samples: [Document], passes: fn([Elem
   claim files.size == samples.count(sample => passes(sample.elements))
 
   spec wanted = files_where(samples, passes)
-  files_counted(samples, passes)
   prove every file: Int {
     wanted.has(file) == (0 <= file < samples.size and passes(samples[file].elements))
   }
@@ -384,13 +372,4 @@ proof fn same_size(files: Set<Size>, wanted: [Int]) {
   spec numbers = files.keys().map(file => Int(file))
   pigeonhole(numbers, file => file, wanted)
   pigeonhole(wanted, file => file, numbers)
-}
-
-proof fn files_counted(samples: [Document], passes: fn([Element]) -> Bool) {
-  claim files_where(samples, passes).size == samples.count(sample => passes(sample.elements))
-
-  if samples.size > 0 {
-    last_is_added(samples, samples.size - 1, passes)
-    files_counted(samples[..samples.size - 1], passes)
-  }
 }

@@ -138,7 +138,6 @@ fn Survey.outline(self) -> Outline {
   spec before = plain
   schema = plain.with_lists(lists)
   proof lists_are_right(self, schema, before, fields, lists)
-  prove @has_right_lists(schema)
   prove every element in @counts.seen { schema.allows(element) } by {
     still_passes(self, schema, before, element)
   }
@@ -200,7 +199,6 @@ fn Survey.list(self, place: Place, name: Text) -> List<Text> {
   claim is_right_list(result, @samples, place, name, @codes.options)
 
   seen = @sightings[place]
-  prove seen.describes(@samples, place)
   proof sightings.showing_counted(@samples, place, :holds(name, :text))
   @codes.list(place, name, seen.showing(:holds(name, :text)).size)
 }
@@ -241,10 +239,6 @@ proof fn lists_are_right(
   claim survey.has_right_lists(schema)
 
   prove are_fields_of(fields, schema)
-  prove every at, field in fields { lists[at].place == field.0 and lists[at].name == field.1 }
-  prove every field in fields {
-    any list in lists { list.place == field.0 and list.name == field.1 }
-  }
 }
 
 proof fn still_passes(survey: Survey, schema: Schema, plain: Schema, element: Element) {
