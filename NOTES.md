@@ -1,9 +1,12 @@
 # Notes
 
 ## Open questions
-- **Is a rare order one of a field's "other shapes", which its codes follow?** Here it isn't, since
-  it's about two children. Among equal counts, a block's orders come after all of its fields' shapes
-  and codes.
+- **What should `--kind` do if a sample has a value that KIND doesn't take?** The ticket puts KIND
+  alone on the line, but then that sample would fail its own schema, against rule 1. So the rule wins:
+  - If the field was ever empty, its line keeps `empty`, as it does beside a list: `empty | text`.
+  - For any other such value, as `n/a` under `--kind fee=decimal`, `learn` lists the files on
+    standard error, saves nothing and exits with 2. It could write `decimal | text` instead, but
+    `check` would then pass any fee at all.
 
 ## Rules that must always hold
 1. Every sample used for learning passes the resulting schema.
@@ -16,6 +19,7 @@
 8. A value never passes `check` unless its line has that code, or a kind that takes it.
 9. A rare code is listed with exactly the files that have it.
 10. The values of fields that can't get a list, such as ids, don't pile up in memory.
+11. `--kind` changes nothing that the schema says about a field that it doesn't name.
 
 ## Other rules
 - An element is known by its own name and its parent's, so `name` in `customer` and `name` in `item`
@@ -51,6 +55,7 @@
 - A rare shape is a child, attribute or root that appears, one that's missing or repeated, a kind of
   value, a code, or a child that's out of its usual order. Those with the fewest files are listed
   first, and they don't change the exit code. `--rare 0` lists none.
+- Among equal counts, a block's rare orders come after its fields' shapes and codes.
 - Rarity counts files and not elements, out of those that have the parent, the field or both
   children. So at 5% it takes 20 such files for anything to be rare.
 - A kind isn't listed as rare if it would pass as a usual one, as an integer does among decimals.
@@ -61,6 +66,11 @@
 - `check` reports an unexpected element once, and nothing inside it.
 - The root's own text is a field of the `document` block, so it can get a list of codes too.
 - If several `--code` names match nothing, all of them are named. One with a prefix never matches.
+- `--kind` matches the root too, and a field that was always empty, such as a container. If several
+  of its names match nothing, all of them are named. Other mistakes in it are found before any sample
+  is read, and only the first is named.
+- A field's rare kinds are judged by its values and not by `--kind`. So under `--kind zip=text`, one
+  text among many integers is still listed.
 - A code that isn't listed because its kind is still counts toward the tail of the other codes.
 - The report and `check`'s messages spell a code as the schema does: whole, with `\u` escapes for
   what could control a terminal. A wrong value is cut to 30 bytes, so two long ones may look alike.
