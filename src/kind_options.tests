@@ -1,3 +1,5 @@
+import ./elements { Document, document_place }
+
 test "each of the seven kinds can be set, and a repeat counts once" {
   word = each("boolean", "integer", "decimal", "date", "time", "datetime", "text")
   options = KindOptions.parse(["a={word}", "@a=text", "a={word}"], forced: ["b"])
@@ -26,4 +28,43 @@ test "a name matches in any namespace, and an attribute's begins with @" {
   expect options.kind_for(each("a", `{urn:p}a`)) == :text
   expect options.kind_for(each("@b", `@{urn:p}b`)) == :date
   expect options.kind_for(each("@a", "b", "A", "aa", `{a}b`)) is none
+}
+
+fn counts_of(xml: Str) -> Counts { Counts.of(Document.parse(xml).elements) }
+
+test "a name matches a field in any block, even the root or one that's always empty" {
+  counts = counts_of(`<r xmlns:p="urn:p"><b k=""><p:a>1</p:a></b></r>`)
+  values: List<Text> = ["r=text", "p:a=date", "a=text", "k=time", "@k=text", "@a=text"]
+  expect KindOptions.parse(values, forced: []).unmatched(counts)
+    == ["p:a=date", "k=time", "@a=text"]
+}
+
+// The kinds that would take a sample with this value.
+fn fitting_kinds(value: Str) -> List<Kind> {
+  counts = counts_of("<r><a>{value}</a><b>other</b></r>")
+  Kind.all.filter(
+    kind => kind != :empty
+      and KindOptions { by_name: Map.of_pairs([("a", kind)]) }.misfits(counts).is_empty()
+  )
+}
+
+test fitting_kinds {
+  ""                 => [:boolean, :integer, :decimal, :date, :time, :datetime, :text]
+  "true"             => [:boolean, :text]
+  "1"                => [:integer, :decimal, :text]
+  "1.5"              => [:decimal, :text]
+  "2026-12-31"       => [:date, :text]
+  "09:30"            => [:time, :text]
+  "2026-12-31T09:30" => [:datetime, :text]
+  "n/a"              => [:text]
+}
+
+test "each block's misfits are found, in order" {
+  counts = counts_of("<r><b><a>x</a></b><a>x</a><a>1</a><a>1.5</a></r>")
+  place = document_place.child("r")
+  expect KindOptions.parse(["a=integer"], forced: []).misfits(counts) == [
+    Misfit { place, name: "a", found: :decimal, given: :integer },
+    Misfit { place, name: "a", found: :text, given: :integer },
+    Misfit { place: place.child("b"), name: "a", found: :text, given: :integer },
+  ]
 }
