@@ -1,5 +1,6 @@
 // What a schema is, and what it means to keep to one.
 import ./elements { Element, Field, Place, is_attribute }
+import ./kind_options { KindOptions }
 import ./kinds { Kind, accepts }
 
 // What a rule says about one attribute or child. Children come in the order of their steps, and
@@ -30,6 +31,23 @@ pub data Rule { slots: Map<Text, Slot> = Map() }
 
 // An element whose place has no rule can't have attributes or children.
 pub data Schema { rules: Map<Place, Rule> = Map() }
+
+// Each kind that's given takes the place of its field's kinds, apart from `empty`. That has to
+// stay, or a sample with an empty value would fail.
+pub fn Schema.with_kinds(take self, given: KindOptions) -> Schema {
+  for _, edit rule in @rules {
+    for name, edit slot in rule.slots {
+      if given.kind_for(name) is some(kind) { slot.set_kind(kind) }
+    }
+  }
+
+  self
+}
+
+fn Slot.set_kind(edit self, given: Kind) {
+  @kinds.retain(kind => kind == :empty)
+  @kinds.push_unique(given)
+}
 
 // `codes` is empty if the field gets no list.
 pub data FieldList { place: Place, name: Text, codes: List<Text> }

@@ -5,6 +5,7 @@ import ./elements { Document, Element, Place, document_place }
 import ./etree { Prefix }
 import ./examples { Examples, examples_ignore_order }
 import ./infer { infer, rules_ignore_order }
+import ./kind_options { KindOptions }
 import ./kinds { Kind }
 import ./names { Namespaces }
 import ./reader { read_schema }
@@ -78,13 +79,13 @@ data Outline {
   comments: List<((Place, Text), Text)>,
 }
 
-pub fn Survey.learn(self) -> Learned {
+pub fn Survey.learn(self, given: KindOptions = KindOptions {}) -> Learned {
   require @files.size > 0
   claim every element in @counts.seen { result.schema.allows(element) }
   claim result.schema.adds_lists_to(infer(@counts)) and @has_right_lists(result.schema)
   claim read_schema(result.text).schema == result.schema
 
-  @outline().written()
+  @outline(given).written()
 }
 
 // A field has a list exactly if the rules give it one, and that has just the samples' codes.
@@ -99,14 +100,14 @@ spec fn Survey.has_right_lists(self, schema: Schema) -> Bool {
 }
 
 // The same documents in any order, and under any names, give the same text byte for byte.
-pub proof fn order_never_matters(a: Survey, b: Survey) {
+pub proof fn order_never_matters(a: Survey, b: Survey, given: KindOptions) {
   require is_permutation(a.samples, b.samples), a.files.size > 0
   require identical(a.codes.options, b.codes.options)
-  claim if a.learn() returns first {
-    if b.learn() returns second { first.text == second.text }
+  claim if a.learn(given) returns first {
+    if b.learn(given) returns second { first.text == second.text }
   }
 
-  same_outline(a, b)
+  same_outline(a, b, given)
 }
 
 fn Outline.written(take self) -> Learned {
@@ -125,15 +126,15 @@ fn Outline.written(take self) -> Learned {
   Learned { schema: @schema, namespaces, text }
 }
 
-fn Survey.outline(self) -> Outline {
+fn Survey.outline(self, given: KindOptions) -> Outline {
   claim every element in @counts.seen { result.schema.allows(element) }
   claim result.schema.adds_lists_to(infer(@counts)) and @has_right_lists(result.schema)
 
-  plain = infer(@counts).sorted()
+  plain = infer(@counts).sorted().with_kinds(given)
   roots = plain.rules[document_place].slots.keys()
   commonest_root = commonest(@root_counts(roots))
   fields = fields_of(plain)
-  lists = @lists(fields)
+  lists = @lists(fields, given)
   comments = @comments(lists)
   spec before = plain
   schema = plain.with_lists(lists)
@@ -189,15 +190,16 @@ spec fn Survey.are_lists_of(self, lists: [FieldList], fields: [(Place, Text)]) -
   }
 }
 
-fn Survey.lists(self, fields: [(Place, Text)]) -> List<FieldList> {
+fn Survey.lists(self, fields: [(Place, Text)], given: KindOptions) -> List<FieldList> {
   claim @are_lists_of(result, fields)
 
-  fields.map(((place, name)) => FieldList { place, name, codes: @list(place, name) })
+  fields.map(((place, name)) => FieldList { place, name, codes: @list(place, name, given) })
 }
 
-fn Survey.list(self, place: Place, name: Text) -> List<Text> {
+fn Survey.list(self, place: Place, name: Text, given: KindOptions) -> List<Text> {
   claim is_right_list(result, @samples, place, name, @codes.options)
 
+  if given.kind_for(name) is not none { return [] }
   seen = @sightings[place]
   proof sightings.showing_counted(@samples, place, :holds(name, :text))
   @codes.list(place, name, seen.showing(:holds(name, :text)).size)
@@ -256,13 +258,13 @@ proof fn still_passes(survey: Survey, schema: Schema, plain: Schema, element: El
   }
 }
 
-proof fn same_lists(a: Survey, b: Survey, fields: [(Place, Text)]) {
+proof fn same_lists(a: Survey, b: Survey, fields: [(Place, Text)], given: KindOptions) {
   require is_permutation(a.samples, b.samples), identical(a.codes.options, b.codes.options)
-  claim if a.lists(fields) returns first {
-    if b.lists(fields) returns second { identical(first, second) }
+  claim if a.lists(fields, given) returns first {
+    if b.lists(fields, given) returns second { identical(first, second) }
   }
 
-  if a.lists(fields) returns left and b.lists(fields) returns right {
+  if a.lists(fields, given) returns left and b.lists(fields, given) returns right {
     prove every at, field in fields { identical(left[at].codes, right[at].codes) } by {
       lists_ignore_order(
         left[at].codes,
@@ -277,15 +279,15 @@ proof fn same_lists(a: Survey, b: Survey, fields: [(Place, Text)]) {
   }
 }
 
-proof fn same_outline(a: Survey, b: Survey) {
+proof fn same_outline(a: Survey, b: Survey, given: KindOptions) {
   require is_permutation(a.samples, b.samples), identical(a.codes.options, b.codes.options)
-  claim if a.outline() returns first {
-    if b.outline() returns second { identical(first, second) }
+  claim if a.outline(given) returns first {
+    if b.outline(given) returns second { identical(first, second) }
   }
 
   same_elements(a.samples, b.samples)
   same_prefixes(a, b)
-  if a.outline() returns _ and b.outline() returns _ {
+  if a.outline(given) returns _ and b.outline(given) returns _ {
     spec left = infer(a.counts)
     spec right = infer(b.counts)
     prove every place: Place { identical(left.rules.get(place), right.rules.get(place)) } by {
@@ -293,9 +295,10 @@ proof fn same_outline(a: Survey, b: Survey) {
     }
 
     equal_schemas_sort_alike(left, right)
-    same_lists(a, b, fields_of(left.sorted()))
-    same_comments(a, b, a.lists(fields_of(left.sorted())))
-    same_root_counts(a, b, left.sorted().rules[document_place].slots.keys())
+    spec plain = left.sorted().with_kinds(given)
+    same_lists(a, b, fields_of(plain), given)
+    same_comments(a, b, a.lists(fields_of(plain), given))
+    same_root_counts(a, b, plain.rules[document_place].slots.keys())
   }
 }
 

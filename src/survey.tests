@@ -2,10 +2,14 @@ import random
 import ./check { Checker }
 import ./codes { MaxCodes }
 
-fn text_from(samples: [Text], options: CodeOptions = CodeOptions {}) -> Text {
+fn survey_of(samples: [Text], options: CodeOptions) -> Survey {
   var survey = Survey(options)
   for xml in samples { survey.add("sample", Document.parse(xml)) }
-  survey.learn().text
+  survey
+}
+
+fn text_from(samples: [Text], options: CodeOptions = CodeOptions {}) -> Text {
+  survey_of(samples, options).learn().text
 }
 
 test "comments say how often an optional field is there, and give examples" {
@@ -186,4 +190,54 @@ test "a field gets just the list that the rules give, in whatever order it's rea
   for xml in samples { expect Checker(schema).findings(Document.parse(xml)) == [] }
   rng.shuffle(edit samples)
   expect text_from(samples, options) == text
+}
+
+// The words of each line, so that the columns' widths don't count.
+fn rows_of(text: Str) -> List<Text> { text.lines().map(line => line.words().list().join(" ")) }
+
+// The schema that the ticket asks for. The lines of `name` are as in `unlisted`, which has no
+// lists, but with `kind`. All other lines are as in `usual`.
+fn expected_rows(usual: Str, unlisted: Str, name: Str, kind: Kind) -> List<Text> {
+  var rows = rows_of(usual)
+  for at, row in rows_of(unlisted) {
+    (content, comment) = row.cut_text(" # ")
+    (label, kinds) = content.cut(' ')
+    (prefix, local) = label.trim_prefix(`{}`).trim_chars(ascii_set("?+*")).cut(':')
+    bare: Text = if local is some(rest) {
+      if prefix.starts_with("@") { "@{rest}" } else { rest }
+    } else {
+      prefix
+    }
+
+    is_field = usual.lines()[at].starts_with(" ") and kinds != `order {`
+    if not is_field or bare != name { continue }
+    rows[at] = label
+    if (kinds else "empty").starts_with("empty") { rows[at].add(" empty |") }
+    rows[at].add(" {kind.name}")
+    if comment is some(remarks) { rows[at].add(" # {remarks}") }
+  }
+
+  rows
+}
+
+test "a given kind changes just its own lines, and every sample still passes" (seed: u64) {
+  var rng = random.new(seed)
+  drawn = random_samples(edit rng)
+
+  // Ten copies of each sample are enough for some fields to earn lists.
+  var samples = List.filled(1 + 9 * rng.below(2), drawn).flat_map(all => all)
+  name = pick(edit rng, ["a", "b", "any", "document", "é.1", "@k", "@lang"])
+  kind = [Kind.text, :text, :decimal, :integer, :date][rng.below(5)]
+  given = KindOptions { by_name: Map.of_pairs([(name, kind)]) }
+  survey = survey_of(samples, CodeOptions {})
+  if not given.misfits(survey.counts).is_empty() { return }
+
+  text = survey.learn(given).text
+  unlisted = text_from(samples, CodeOptions { max_codes: 0 })
+  expect rows_of(text) == expected_rows(survey.learn().text, unlisted, name, kind)
+
+  checker = Checker(read_schema(text).schema)
+  for xml in drawn { expect checker.findings(Document.parse(xml)) == [] }
+  rng.shuffle(edit samples)
+  expect survey_of(samples, CodeOptions {}).learn(given).text == text
 }
