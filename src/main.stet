@@ -1,4 +1,5 @@
 // xmlschema learn SAMPLE... --out SCHEMA [--rare PERCENT] [--max-codes N] [--code NAME]...
+//   [--kind NAME=KIND]...
 // xmlschema check SCHEMA FILE...
 //
 // Exits with 0 if all is well, 1 if a file failed or was left out, and 2 if the job couldn't be
@@ -10,7 +11,8 @@ import system
 import ./check { Checker }
 import ./codes { CodeOptions, MaxCodes, default_max_codes }
 import ./inputs { Input }
-import ./messages { describe_finding, rare_report, share_of_files }
+import ./kind_options { KindOptions }
+import ./messages { describe_finding, misfit_report, rare_report, share_of_files }
 import ./names { Namespaces }
 import ./rare { Percent }
 import ./reader { SchemaFile, read_schema }
@@ -29,6 +31,8 @@ data Learn {
   rare: Percent = 5,  // list the shapes that at most this percentage of the files have
   max_codes: MaxCodes = default_max_codes,  // list a field's codes only if it has at most this many
   forced: List<Text>,  // always list the codes of this child or @attribute
+  // make this child or @attribute a boolean, integer, decimal, date, time, datetime or text
+  kinds: List<Text>,
 }
 
 Command is cli.Cli
@@ -37,7 +41,8 @@ Learn is cli.Cli {
   out as "-o --out SCHEMA",
   rare as "--rare PERCENT",
   max_codes as "--max-codes N",
-  forced as "--code NAME"
+  forced as "--code NAME",
+  kinds as "--kind NAME=KIND"
 }
 
 type Refusal { message: Text }
@@ -68,6 +73,19 @@ fn find_inputs(operands: [cli.File]) -> List<Input> {
   found
 }
 
+fn check_kinds(given: KindOptions, survey: Survey) {
+  unmatched = given.unmatched(survey.counts)
+  if not unmatched.is_empty() {
+    fail Refusal { message: "--kind matches no field: {unmatched.join(", ")}" }
+  }
+
+  misfits = given.misfits(survey.counts)
+  if not misfits.is_empty() {
+    for line in misfit_report(misfits, survey) { print_line(line, to: :stderr) }
+    fail Refusal { message: "those samples would fail the schema, so it wasn't saved" }
+  }
+}
+
 fn learn(operands: [cli.File], options: Learn) -> u8 {
   // It only exits with 0 if no sample was left out.
   claim if succeeds and result == 0 {
@@ -79,6 +97,10 @@ fn learn(operands: [cli.File], options: Learn) -> u8 {
   // A document is noted under the name of the file that it came from.
   claim before Survey.add(_, name, added) {
     last Input.load(file) returned loaded and name == file.name and added == loaded
+  }
+
+  given = KindOptions.parse(options.kinds, options.forced) catch e {
+    fail Refusal { message: e.message }
   }
 
   samples = find_inputs(operands)
@@ -116,7 +138,8 @@ fn learn(operands: [cli.File], options: Learn) -> u8 {
     fail Refusal { message: "--code matches no field that has a code: {unmatched.join(", ")}" }
   }
 
-  learned = survey.learn()
+  check_kinds(given, survey)
+  learned = survey.learn(given)
   io.save_or_print(out, add => add(learned.text))
 
   print_line("Learned from {share_of_files(survey.files.size, samples.size)}.", to: report)

@@ -1,9 +1,10 @@
 // Words what the commands found.
 import ./check { Finding }
-import ./elements { Document }
+import ./elements { Document, Place }
 import ./examples { excerpt }
+import ./kind_options { Misfit }
 import ./kinds { kind_of }
-import ./names { Namespaces }
+import ./names { Namespaces, bare_name }
 import ./rare { Percent, Rarity, is_rare, rarities }
 import ./schema { Schema, Slot }
 import ./survey { Learned, Survey }
@@ -49,6 +50,26 @@ fn mismatch(value: Str, slot: Slot) -> Text {
   }
 
   "{found}, not {choice_list(slot.kinds, codes)}"
+}
+
+// Returns lines that list the files which a `--kind` doesn't fit. Names are bare, as in that
+// option.
+pub fn misfit_report(misfits: [Misfit], survey: Survey) -> List<Text> {
+  var lines = List<Text>()
+  for Misfit { place, name, found, given } in misfits {
+    block = Place { parent: bare_name(place.parent), name: bare_name(place.name) }
+    values = survey.examples.quoted(place, name, [found])
+    lines.push(
+      "{heading(block, Namespaces {})}: --kind {bare_name(name)}={given.name} "
+        + "doesn't take {found.name}, e.g. {values.join(", ")}"
+    )
+
+    for file in survey.sightings[place].showing(:holds(name, found)) {
+      lines.push("  {survey.files[file]}")
+    }
+  }
+
+  lines
 }
 
 // Returns the lines of the report on rare shapes.
