@@ -137,8 +137,22 @@ def test_long_lists():
     run("check", "out", "long_code")
 
 
+def test_many_given_kinds():
+    save("blocks", ["<r>" + "".join(f"<k{n}><v>{n}</v></k{n}>" for n in range(30_000)) + "</r>"])
+    kinds = ["--kind", "v=decimal"] + [f"--kind=k{n}=text" for n in range(5_000)]
+    plain = seconds("learn", "blocks", "-o", "out")
+    assert seconds("learn", "blocks", "-o", "out", *kinds) < 4 * plain + 1
+    schema = Path("out").read_text()
+    assert schema.count("  v  decimal  #") == 30_000 and schema.count("empty | text") == 5_000
+    run("check", "out", "blocks")
+
+    run("learn", "blocks", "-o", "out", "--kind", "v=date", exit_code=2)
+    assert Path("out").read_text() == schema
+
+
 test_thousands_of_files()
 test_extreme_files()
 test_many_optional_children()
 test_time_grows_with_the_input()
 test_long_lists()
+test_many_given_kinds()
