@@ -1,6 +1,7 @@
 // The kinds that `--kind NAME=KIND` sets, in place of those that would be learned.
-import ./counts { Counts }
-import ./elements { Place }
+import ./counts { Counts, Tally, tally_means }
+import ./elements { Element, Place }
+import ./facts { Fact, ever }
 import ./kinds { Kind, accepts }
 import ./names { bare_name }
 
@@ -42,6 +43,22 @@ pub fn KindOptions.kind_for(self, name: Str) -> Kind? {
   if @by_name.is_empty() { none } else { @by_name.get(bare_name(name)) }
 }
 
+pub spec fn given_kind(options: KindOptions, name: Text) -> Kind? {
+  opaque
+  if options.kind_for(name) returns _ { options.kind_for(name) } else { none }
+}
+
+pub spec fn KindOptions.suits(self, name: Text, found: Kind) -> Bool {
+  if given_kind(self, name) is some(given) { found == :empty or accepts(given, found) }
+}
+
+// Each value that was seen is empty, or passes as its field's given kind, if there is one.
+pub spec fn KindOptions.fits(self, seen: [Element]) -> Bool {
+  every element in seen {
+    every field in element.fields { @suits(field.name, field.kind) }
+  }
+}
+
 // The options whose names match no field, spelled as they were given.
 pub fn KindOptions.unmatched(self, counts: Counts) -> List<Text> {
   var left = copy @by_name
@@ -60,16 +77,58 @@ pub data Misfit { place: Place, name: Text, found: Kind, given: Kind }
 
 // An empty value is no misfit, since its line keeps `empty`.
 pub fn KindOptions.misfits(self, counts: Counts) -> List<Misfit> {
+  claim result.is_empty() == @fits(counts.seen)
+
   var misfits = List<Misfit>()
   for place, tally in counts.tallies {
-    for fact, _ in tally.by_fact {
-      :holds(name, found) = fact else continue
-      given = @kind_for(name) else continue
-      if found != :empty and not accepts(given, found) {
-        misfits.push(Misfit { place, name, found, given })
-      }
+    invariant misfits.is_empty()
+      == every done, its in counts.tallies { _rest.has(done) or @suits_all(its) }
+
+    misfits.append(@misfits_at(place, tally))
+  }
+
+  proof fits_means(self, counts)
+  misfits.sorted_by(misfit => (misfit.place, misfit.name, Int(misfit.found)))
+}
+
+fn KindOptions.misfits_at(self, place: Place, tally: Tally) -> List<Misfit> {
+  claim result.is_empty() == @suits_all(tally)
+
+  var misfits = List<Misfit>()
+  for fact, _ in tally.by_fact {
+    invariant misfits.is_empty() == every done, _ in tally.by_fact {
+      _rest.has(done) or if done is :holds(field, kind) { @suits(field, kind) }
+    }
+
+    :holds(name, found) = fact else continue
+    given = @kind_for(name) else continue
+    if found != :empty and not accepts(given, found) {
+      misfits.push(Misfit { place, name, found, given })
     }
   }
 
-  misfits.sorted_by(misfit => (misfit.place, misfit.name, Int(misfit.found)))
+  misfits
+}
+
+spec fn KindOptions.suits_all(self, tally: Tally) -> Bool {
+  every fact, _ in tally.by_fact {
+    if fact is :holds(name, found) { @suits(name, found) }
+  }
+}
+
+proof fn fits_means(options: KindOptions, counts: Counts) {
+  claim options.fits(counts.seen) == every _, tally in counts.tallies { options.suits_all(tally) }
+
+  prove every place, tally in counts.tallies {
+    every fact: Fact { tally.by_fact.has(fact) == ever(counts.seen, place, fact) }
+  } by {
+    tally_means(counts, place)
+  }
+
+  prove every element in counts.seen {
+    every field in element.fields {
+      counts.tallies.get(element.place) is some(tally)
+        and tally.by_fact.has(:holds(field.name, field.kind))
+    }
+  }
 }

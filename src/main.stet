@@ -74,6 +74,8 @@ fn find_inputs(operands: [cli.File]) -> List<Input> {
 }
 
 fn check_kinds(given: KindOptions, survey: Survey) {
+  claim if succeeds { given.fits(survey.counts.seen) }
+
   unmatched = given.unmatched(survey.counts)
   if not unmatched.is_empty() {
     fail Refusal { message: "--kind matches no field: {unmatched.join(", ")}" }

@@ -1,6 +1,6 @@
 // What a schema is, and what it means to keep to one.
 import ./elements { Element, Field, Place, is_attribute }
-import ./kind_options { KindOptions }
+import ./kind_options { KindOptions, given_kind }
 import ./kinds { Kind, accepts }
 
 // What a rule says about one attribute or child. Children come in the order of their steps, and
@@ -32,21 +32,71 @@ pub data Rule { slots: Map<Text, Slot> = Map() }
 // An element whose place has no rule can't have attributes or children.
 pub data Schema { rules: Map<Place, Rule> = Map() }
 
+pub spec fn Schema.slot_at(self, place: Place, name: Text) -> Slot? {
+  (try @rules.get(place)).slots.get(name)
+}
+
 // Each kind that's given takes the place of its field's kinds, apart from `empty`. That has to
 // stay, or a sample with an empty value would fail.
 pub fn Schema.with_kinds(take self, given: KindOptions) -> Schema {
-  for _, edit rule in @rules {
-    for name, edit slot in rule.slots {
-      if given.kind_for(name) is some(kind) { slot.set_kind(kind) }
-    }
-  }
+  claim result.sets_kinds_in(old self, given)
 
+  for _, edit rule in @rules { rule.set_kinds(given) }
   self
 }
 
+fn Rule.set_kinds(edit self, given: KindOptions) {
+  claim @sets_kinds_in(old self, given)
+
+  for name, edit slot in @slots {
+    if given.kind_for(name) is some(kind) { slot.set_kind(kind) }
+  }
+}
+
 fn Slot.set_kind(edit self, given: Kind) {
+  claim @sets_kind_in(old self, given)
+
   @kinds.retain(kind => kind == :empty)
   @kinds.push_unique(given)
+}
+
+pub spec fn Slot.has_marks_of(self, other: Slot) -> Bool {
+  @is_required == other.is_required and @may_repeat == other.may_repeat and @step == other.step
+}
+
+pub spec fn Slot.has_given_kind(self, learned: Slot, given: Kind) -> Bool {
+  every kind: Kind {
+    @kinds.has(kind) == (kind == given or (kind == :empty and learned.kinds.has(kind)))
+  }
+}
+
+spec fn Slot.sets_kind_in(self, learned: Slot, given: Kind) -> Bool {
+  identical(self, Slot { ..learned, kinds: @kinds }) and @has_given_kind(learned, given)
+}
+
+pub spec fn Rule.sets_kinds_in(self, learned: Rule, given: KindOptions) -> Bool {
+  (every name: Text { @slots.has(name) == learned.slots.has(name) })
+    and every name, slot in @slots {
+      learned.slots.get(name) is some(was) and match given_kind(given, name) {
+        some(kind) => slot.sets_kind_in(was, kind)
+        none => identical(slot, was)
+      }
+    }
+}
+
+// It says just what `learned` does, except for the kinds that are given.
+pub spec fn Schema.sets_kinds_in(self, learned: Schema, given: KindOptions) -> Bool {
+  (every place: Place { @rules.has(place) == learned.rules.has(place) })
+    and every place, rule in @rules {
+      learned.rules.get(place) is some(was) and rule.sets_kinds_in(was, given)
+    }
+}
+
+// Fields still pass once kinds are given, so long as those suit their values.
+pub proof fn kinds_allow(rule: Rule, learned: Rule, given: KindOptions, fields: [Field]) {
+  require rule.sets_kinds_in(learned, given), learned.allows(fields)
+  require every field in fields { given.suits(field.name, field.kind) }
+  claim rule.allows(fields)
 }
 
 // `codes` is empty if the field gets no list.

@@ -5,11 +5,11 @@ import ./elements { Document, Element, Place, document_place }
 import ./etree { Prefix }
 import ./examples { Examples, examples_ignore_order }
 import ./infer { infer, rules_ignore_order }
-import ./kind_options { KindOptions }
+import ./kind_options { KindOptions, given_kind }
 import ./kinds { Kind }
 import ./names { Namespaces }
 import ./reader { read_schema }
-import ./schema { FieldList, Schema, equal_schemas_sort_alike, lists_allow }
+import ./schema { FieldList, Schema, Slot, equal_schemas_sort_alike, kinds_allow, lists_allow }
 import ./sightings { Sightings, describe_all }
 import ./writer
 
@@ -81,19 +81,64 @@ data Outline {
 
 pub fn Survey.learn(self, given: KindOptions = KindOptions {}) -> Learned {
   require @files.size > 0
+  proved require given.fits(@counts.seen)
   claim every element in @counts.seen { result.schema.allows(element) }
-  claim result.schema.adds_lists_to(infer(@counts)) and @has_right_lists(result.schema)
+  claim result.schema.adds_lists_to(@without_lists(given))
+    and @has_right_lists(result.schema, given)
   claim read_schema(result.text).schema == result.schema
 
   @outline(given).written()
 }
 
+fn Survey.without_lists(self, given: KindOptions) -> Schema {
+  claim result.sets_kinds_in(infer(@counts), given) and result.has_no_codes()
+  claim if given.fits(@counts.seen) {
+    every element in @counts.seen { result.allows(element) }
+  }
+
+  learned = infer(@counts).sorted()
+  spec before = learned
+  schema = learned.with_kinds(given)
+  prove if given.fits(@counts.seen) {
+    every element in @counts.seen { schema.allows(element) }
+  } by {
+    all_still_pass(schema, before, given, @counts.seen)
+  }
+
+  schema
+}
+
+proof fn all_still_pass(schema: Schema, learned: Schema, given: KindOptions, seen: [Element]) {
+  require schema.sets_kinds_in(learned, given), given.fits(seen)
+  require every element in seen { learned.allows(element) }
+  claim every element in seen { schema.allows(element) } by {
+    if schema.rules.get(element.place) is some(rule) {
+      kinds_allow(rule, learned.rules[element.place], given, element.fields)
+    }
+  }
+}
+
+// A field whose kind is given has no list. Any other has the one that the rules for codes give it.
+spec fn Survey.is_list_of(
+  self,
+  list: [Text],
+  place: Place,
+  name: Text,
+  given: KindOptions,
+) -> Bool {
+  if given_kind(given, name) is none {
+    is_right_list(list, @samples, place, name, @codes.options)
+  } else {
+    list.is_empty()
+  }
+}
+
 // A field has a list exactly if the rules give it one, and that has just the samples' codes.
-spec fn Survey.has_right_lists(self, schema: Schema) -> Bool {
+spec fn Survey.has_right_lists(self, schema: Schema, given: KindOptions) -> Bool {
   every place, rule in schema.rules {
     every name, slot in rule.slots {
       any list: List<Text> {
-        slot.has_just(list) and is_right_list(list, @samples, place, name, @codes.options)
+        slot.has_just(list) and @is_list_of(list, place, name, given)
       }
     }
   }
@@ -102,12 +147,118 @@ spec fn Survey.has_right_lists(self, schema: Schema) -> Bool {
 // The same documents in any order, and under any names, give the same text byte for byte.
 pub proof fn order_never_matters(a: Survey, b: Survey, given: KindOptions) {
   require is_permutation(a.samples, b.samples), a.files.size > 0
+  require given.fits(a.counts.seen), given.fits(b.counts.seen)
   require identical(a.codes.options, b.codes.options)
   claim if a.learn(given) returns first {
     if b.learn(given) returns second { first.text == second.text }
   }
 
   same_outline(a, b, given)
+}
+
+// With kinds given, a schema has the same fields, marks and order as without. A field that's named
+// has just its kind, and `empty` if it was ever so. Any other takes the same kinds and codes.
+pub proof fn only_named_fields_change(
+  survey: Survey,
+  given: KindOptions,
+  place: Place,
+  name: Text,
+) {
+  require survey.files.size > 0, given.fits(survey.counts.seen)
+  claim if survey.learn() returns usual {
+    if survey.learn(given) returns changed {
+      match (usual.schema.slot_at(place, name), changed.schema.slot_at(place, name)) {
+        (some(was), some(now)) => differs_just_by(now, was, given_kind(given, name))
+        (was, now) => was is none and now is none
+      }
+    }
+  }
+
+  spec no_kinds = KindOptions {}
+  prove every other: Text { given_kind(no_kinds, other) is none }
+  if survey.learn() returns usual and survey.learn(given) returns changed {
+    spec seen = infer(survey.counts)
+    slot_follows(survey, usual.schema, survey.without_lists(no_kinds), seen, no_kinds, place, name)
+    slot_follows(survey, changed.schema, survey.without_lists(given), seen, given, place, name)
+    if seen.slot_at(place, name) is some(inferred)
+        and usual.schema.slot_at(place, name) is some(was)
+        and changed.schema.slot_at(place, name) is some(now) {
+      slots_differ(survey, now, was, inferred, place, name, given_kind(given, name))
+    }
+  }
+}
+
+spec fn differs_just_by(now: Slot, was: Slot, given: Kind?) -> Bool {
+  now.has_marks_of(was) and match given {
+    some(kind) => now.codes.is_empty() and now.has_given_kind(was, kind)
+    none => (every kind: Kind { now.kinds.has(kind) == was.kinds.has(kind) })
+      and every code: Text { now.codes.has(code) == was.codes.has(code) }
+  }
+}
+
+// `slot` is what becomes of `inferred`, once it has its given kind or its list.
+spec fn Survey.follows(
+  self,
+  slot: Slot,
+  inferred: Slot,
+  place: Place,
+  name: Text,
+  given: Kind?,
+) -> Bool {
+  opaque
+  slot.has_marks_of(inferred) and match given {
+    some(kind) => slot.codes.is_empty() and slot.has_given_kind(inferred, kind)
+    none => (every kind: Kind {
+      slot.kinds.has(kind)
+        == (inferred.kinds.has(kind) and (slot.codes.is_empty() or kind == :empty))
+    })
+      and any list: List<Text> {
+        slot.has_just(list) and is_right_list(list, @samples, place, name, @codes.options)
+      }
+  }
+}
+
+proof fn slot_follows(
+  survey: Survey,
+  schema: Schema,
+  plain: Schema,
+  seen: Schema,
+  given: KindOptions,
+  place: Place,
+  name: Text,
+) {
+  require schema.adds_lists_to(plain), plain.sets_kinds_in(seen, given)
+  require survey.has_right_lists(schema, given)
+  claim (schema.slot_at(place, name) is none) == (seen.slot_at(place, name) is none)
+  claim if schema.slot_at(place, name) is some(slot)
+      and seen.slot_at(place, name) is some(inferred) {
+    survey.follows(slot, inferred, place, name, given_kind(given, name))
+  }
+}
+
+proof fn slots_differ(
+  survey: Survey,
+  now: Slot,
+  was: Slot,
+  inferred: Slot,
+  place: Place,
+  name: Text,
+  given: Kind?,
+) {
+  require survey.follows(now, inferred, place, name, given)
+  require survey.follows(was, inferred, place, name, none)
+  claim differs_just_by(now, was, given)
+
+  spec samples = survey.samples
+  spec options = survey.codes.options
+  prove every left: List<Text>, right: List<Text> {
+    if is_right_list(left, samples, place, name, options)
+        and is_right_list(right, samples, place, name, options) {
+      identical(left, right)
+    }
+  } by {
+    lists_ignore_order(left, right, samples, samples, place, name, options)
+  }
 }
 
 fn Outline.written(take self) -> Learned {
@@ -127,10 +278,12 @@ fn Outline.written(take self) -> Learned {
 }
 
 fn Survey.outline(self, given: KindOptions) -> Outline {
+  proved require given.fits(@counts.seen)
   claim every element in @counts.seen { result.schema.allows(element) }
-  claim result.schema.adds_lists_to(infer(@counts)) and @has_right_lists(result.schema)
+  claim result.schema.adds_lists_to(@without_lists(given))
+    and @has_right_lists(result.schema, given)
 
-  plain = infer(@counts).sorted().with_kinds(given)
+  plain = @without_lists(given)
   roots = plain.rules[document_place].slots.keys()
   commonest_root = commonest(@root_counts(roots))
   fields = fields_of(plain)
@@ -138,9 +291,9 @@ fn Survey.outline(self, given: KindOptions) -> Outline {
   comments = @comments(lists)
   spec before = plain
   schema = plain.with_lists(lists)
-  proof lists_are_right(self, schema, before, fields, lists)
+  proof lists_are_right(self, schema, before, fields, lists, given)
   prove every element in @counts.seen { schema.allows(element) } by {
-    still_passes(self, schema, before, element)
+    still_passes(self, schema, before, element, given)
   }
 
   Outline {
@@ -183,21 +336,25 @@ fn fields_of(schema: Schema) -> List<(Place, Text)> {
   fields
 }
 
-spec fn Survey.are_lists_of(self, lists: [FieldList], fields: [(Place, Text)]) -> Bool {
+spec fn Survey.are_lists_of(
+  self,
+  lists: [FieldList],
+  fields: [(Place, Text)],
+  given: KindOptions,
+) -> Bool {
   lists.size == fields.size and every at, list in lists {
-    (list.place, list.name) == fields[at]
-      and is_right_list(list.codes, @samples, list.place, list.name, @codes.options)
+    (list.place, list.name) == fields[at] and @is_list_of(list.codes, list.place, list.name, given)
   }
 }
 
 fn Survey.lists(self, fields: [(Place, Text)], given: KindOptions) -> List<FieldList> {
-  claim @are_lists_of(result, fields)
+  claim @are_lists_of(result, fields, given)
 
   fields.map(((place, name)) => FieldList { place, name, codes: @list(place, name, given) })
 }
 
 fn Survey.list(self, place: Place, name: Text, given: KindOptions) -> List<Text> {
-  claim is_right_list(result, @samples, place, name, @codes.options)
+  claim @is_list_of(result, place, name, given)
 
   if given.kind_for(name) is not none { return [] }
   seen = @sightings[place]
@@ -235,17 +392,24 @@ proof fn lists_are_right(
   plain: Schema,
   fields: List<(Place, Text)>,
   lists: List<FieldList>,
+  given: KindOptions,
 ) {
-  require are_fields_of(fields, plain), survey.are_lists_of(lists, fields)
+  require are_fields_of(fields, plain), survey.are_lists_of(lists, fields, given)
   require schema.adds_lists_to(plain), schema.has_lists(lists)
-  claim survey.has_right_lists(schema)
+  claim survey.has_right_lists(schema, given)
 
   prove are_fields_of(fields, schema)
 }
 
-proof fn still_passes(survey: Survey, schema: Schema, plain: Schema, element: Element) {
+proof fn still_passes(
+  survey: Survey,
+  schema: Schema,
+  plain: Schema,
+  element: Element,
+  given: KindOptions,
+) {
   require survey.counts.seen.has(element), plain.allows(element), plain.has_no_codes()
-  require schema.adds_lists_to(plain), survey.has_right_lists(schema)
+  require schema.adds_lists_to(plain), survey.has_right_lists(schema, given)
   claim schema.allows(element)
 
   prove any sample in survey.samples { sample.elements.has(element) }
@@ -266,21 +430,24 @@ proof fn same_lists(a: Survey, b: Survey, fields: [(Place, Text)], given: KindOp
 
   if a.lists(fields, given) returns left and b.lists(fields, given) returns right {
     prove every at, field in fields { identical(left[at].codes, right[at].codes) } by {
-      lists_ignore_order(
-        left[at].codes,
-        right[at].codes,
-        a.samples,
-        b.samples,
-        field.0,
-        field.1,
-        a.codes.options,
-      )
+      if given_kind(given, field.1) is none {
+        lists_ignore_order(
+          left[at].codes,
+          right[at].codes,
+          a.samples,
+          b.samples,
+          field.0,
+          field.1,
+          a.codes.options,
+        )
+      }
     }
   }
 }
 
 proof fn same_outline(a: Survey, b: Survey, given: KindOptions) {
   require is_permutation(a.samples, b.samples), identical(a.codes.options, b.codes.options)
+  require given.fits(a.counts.seen), given.fits(b.counts.seen)
   claim if a.outline(given) returns first {
     if b.outline(given) returns second { identical(first, second) }
   }
@@ -295,7 +462,8 @@ proof fn same_outline(a: Survey, b: Survey, given: KindOptions) {
     }
 
     equal_schemas_sort_alike(left, right)
-    spec plain = left.sorted().with_kinds(given)
+    spec plain = a.without_lists(given)
+    prove identical(plain, b.without_lists(given))
     same_lists(a, b, fields_of(plain), given)
     same_comments(a, b, a.lists(fields_of(plain), given))
     same_root_counts(a, b, plain.rules[document_place].slots.keys())
