@@ -96,10 +96,6 @@ fn KindOptions.misfits_at(self, place: Place, tally: Tally) -> List<Misfit> {
 
   var misfits = List<Misfit>()
   for fact, _ in tally.by_fact {
-    invariant misfits.is_empty() == every done, _ in tally.by_fact {
-      _rest.has(done) or if done is :holds(field, kind) { @suits(field, kind) }
-    }
-
     :holds(name, found) = fact else continue
     given = @kind_for(name) else continue
     if found != :empty and not accepts(given, found) {

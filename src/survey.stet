@@ -175,7 +175,6 @@ pub proof fn only_named_fields_change(
   }
 
   spec no_kinds = KindOptions {}
-  prove every other: Text { given_kind(no_kinds, other) is none }
   if survey.learn() returns usual and survey.learn(given) returns changed {
     spec seen = infer(survey.counts)
     slot_follows(survey, usual.schema, survey.without_lists(no_kinds), seen, no_kinds, place, name)
@@ -248,17 +247,6 @@ proof fn slots_differ(
   require survey.follows(now, inferred, place, name, given)
   require survey.follows(was, inferred, place, name, none)
   claim differs_just_by(now, was, given)
-
-  spec samples = survey.samples
-  spec options = survey.codes.options
-  prove every left: List<Text>, right: List<Text> {
-    if is_right_list(left, samples, place, name, options)
-        and is_right_list(right, samples, place, name, options) {
-      identical(left, right)
-    }
-  } by {
-    lists_ignore_order(left, right, samples, samples, place, name, options)
-  }
 }
 
 fn Outline.written(take self) -> Learned {
