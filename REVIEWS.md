@@ -67,3 +67,56 @@ These follow README.md and NOTES.md, or aren't ruled out by them, but could hurt
   command. A well-formed file with 1.1 GB of text is refused as "isn't XML: out of memory".
 - **A link that leads out of a folder can print the toolchain's advice** on standard error, about
   package.stet and `Path.any_links`, which a user can't act on.
+
+## 2027-01-07, second review, at 14cbe82
+
+**No new bug was found.** The code hasn't changed since the review above, so its three bugs stand.
+
+Tried on the built program, where that review didn't look:
+- **Text:** some 68,000 characters in codes and examples, and thousands in names and namespaces; 132
+  encoding names, in UTF-8 and UTF-16 files; 4,600 drawn texts with comments, CDATA and entities,
+  against their known values; names and values that resemble the schema's own words; and one
+  document inside another.
+- **Orders:** 2,900 drawn piles with one file out of order, among up to 26 children. An order was
+  always listed if 20 files had both children. In those, and in 1,900 with up to five such files, no
+  file was blamed for a proper order. Shuffling the files of the 1,900 changed neither the schema nor
+  the shapes listed.
+- **Files:** read errors and refused permission (both injected with strace), a folder moved or a file
+  cut short during a run, signals, a killed parser, eight `learn`s saving to one path, a full disk,
+  names that look alike, and a working folder with its own `xml` and `re` Python modules. No schema
+  was damaged, and every file that failed to load was named.
+- **Sizes:** 500 MB of long values (4 s, 27 MB), 20,000 namespaces, 100,000 different names, 200,000
+  comments and a 60 MB attribute. The slowest was 5,000 files that each had 500 of 1,000 children in
+  no order, which took 43 s to learn.
+
+### For the owner to decide
+
+These follow README.md and NOTES.md, or aren't ruled out by them, but could hurt a user. In the
+first five, `learn` says "No shape is rare.", and `check` then passes the mistake.
+
+- **A sixth typo hides the other five.** Take 100 files whose `status` is `open` or `paid`, except for
+  one each of `Paid`, `PAID`, `payed`, `Open` and `OPEN`. All five are listed. Change one more file to
+  `opne`, and none is, while all six go into the list of codes.
+- **One typo can turn off a list.** Ten files each of `a`, `b`, `c` and `d` earn a list. Add one file
+  with `A`, and there are too few files for five codes, so the field is `text` and `zzz` passes.
+- **A choice isn't learned.** With 50 files of `<card/>`, 48 of `<cash/>`, one with neither and one
+  with both, the schema has `card?` and `cash?`. Nor are pairs: among 99 files of `k v k v k v`, one
+  `k v k k v` isn't listed, and `v v k` passes.
+- **Blocks that share a name hide each other's mistakes.** `buyer/party/address` has a `zip` in 99 of
+  100 files, and `seller/party/address` never has. Both are `party/address`, so the one buyer with no
+  `zip` isn't listed.
+- **A wrong value in a seldom-used field isn't listed.** Of 100 files, 18 have a decimal `fee` and one
+  has `n/a`. The field is `decimal | text`, and `free` passes.
+- **One subfolder that can't be read stops the whole run,** as a `lost+found` would. Both commands
+  name it and exit with 2, so nothing is learned or checked. An unreadable file is just left out.
+- **`check` says nothing of a folder's other files.** With `bad.xml.gz` and `bad.xml.txt` beside ten
+  good files, it prints "10 of 10 files passed." and exits with 0.
+- **The value of `xsi:type` is compared by its prefix.** After 20 files of `xsi:type="p:Card"`,
+  `ns2:Card` in the same namespace fails, and `p:Card` in another namespace passes.
+- **`--kind @flag=boolean` is refused for `0` and `1`,** which are booleans in XML Schema.
+- **A UTF-16 file that declares `UTF16`, `UCS-2` or `ISO-10646-UCS-2` "isn't XML",** though `utf8`
+  with no hyphen is accepted. For `UTF16`, the reason is "multi-byte encodings are not supported".
+- **A small crafted file is costly.** One of 47 KB, whose DTD gives 500 default attributes to each of
+  10,000 elements, took `check` 8 s and 840 MB.
+- **Two failures exit with 101,** which README.md doesn't list: a full disk under standard output, and
+  a parser that's killed. The second prints a panic, and doesn't name the file that was being read.
