@@ -1,4 +1,5 @@
 import codec
+import random
 
 fn text_of(contents: [u8]) -> Text { Xml.parse(contents).nodes[0].text }
 
@@ -88,4 +89,95 @@ test "entities that expand to gigabytes are refused" {
   }
 
   expect Xml.parse("<!DOCTYPE a [{entities}]><a>&e9;</a>") fails NotXml { .. }
+}
+
+// A way to write part of a value. `unknown` is the entity that nobody could expand, if there is
+// one.
+table Spelling | xml: Str     | meant: Str | unknown: Str {
+  plain        | "x;"         | "x;"       | ""
+  predefined   | "&lt;"       | "<"        | ""
+  escaped      | "&amp;uuml;" | "&uuml;"   | ""
+  declared     | "&k;"        | "é"        | ""
+  undeclared   | "&uuml;"     | ""         | "uuml"
+  parameter    | "&p;"        | ""         | "p"
+  too_late     | "&late;"     | ""         | "late"
+}
+
+// Everywhere that a value can be. In each row, % stands for it.
+table Spot   | declaration: Str             | content: Str {
+  text       | ""                           | "<v>%</v>"
+  attribute  | ""                           | `<v a=">'" c="%"/>`
+  by_default | `<!ATTLIST v c CDATA "%">`   | "<v/>"
+  namespace  | ""                           | `<v xmlns:n="%"/>`
+  in_entity  | `<!ENTITY tag "<v c='%'/>">` | "&tag;"
+}
+
+fn Spot.value_in(self, tree: Tree) -> Text {
+  match self {
+    :text => tree.nodes[1].text
+    :attribute => tree.nodes[1].attributes[1].value
+    :by_default | :in_entity => tree.nodes[1].attributes[0].value
+    :namespace => tree.prefixes[0].uri
+  }
+}
+
+// These only look as if they used an unknown entity.
+const idle_declarations = `<!ENTITY k "&#233;"><!ENTITY k "&no;"><!ENTITY unused "&no;">`
+  + `<!ENTITY % p "x"><!NOTATION n SYSTEM "&no;"><!-- <!ATTLIST v c CDATA "&no;"> --><?i &no;?>`
+  + `<!ATTLIST w c CDATA "&k;"><!ENTITY idle "<![CDATA[<w c='&no;'/>]]><!-- &no; -->">`
+
+const idle_content = `<!-- <w c="&no;"/> --><![CDATA[<w c="&no;"/>]]><?i <w c="&no;"/>?>&idle;`
+
+// Each leaves part of the DTD unread. A declaration after a parameter entity doesn't count.
+const doctypes: List<(Text, Text)> = [
+  (`SYSTEM "&no;.dtd"`, ""),
+  (`PUBLIC "o" "o.dtd"`, `%p;<!ENTITY late "x">`),
+  ("", `<!ENTITY % e SYSTEM "e.ent">%e;<!ENTITY late "&no;">`),
+]
+
+fn utf16(text: Str) -> List<u8> {
+  var encoded = List<u8>()
+  for unit in "\u{feff}{text}".to_utf16() { encoded.put_le16(unit) }
+  encoded
+}
+
+test "a value is read as it's written, or refused with the entity that's unknown" (seed: u64) {
+  var rng = random.new(seed)
+  spot = each(Spot.all)
+
+  // Expat hands over a long tag in pieces of 1,024 bytes, which may cut a name in two.
+  padding = "x".repeat(if rng.below(2) == 0 { 1 } else { 1000 + rng.below(30) })
+  parts = List.filled_by(1 + rng.below(2), _ => Spelling.all[rng.below(Spelling.all.size)])
+  var value = padding + parts.map(part => part.xml).join(""), declarations = idle_declarations
+  for level in 0..rng.below(3) {
+    declarations = "<!ENTITY e{level} '{value}'>{declarations}"
+    value = "&e{level};"
+  }
+
+  (external, ending) = doctypes[rng.below(doctypes.size)]
+  subset = declarations + spot.declaration.replace("%", value) + ending
+  xml = "<!DOCTYPE o {external} [{subset}]><o>{idle_content}{spot.content.replace("%", value)}</o>"
+  contents = match rng.below(3) {
+    0 => concat([xml])
+    1 => concat(["<?xml version='1.0' encoding='ISO-8859-1'?>", xml])
+    else => utf16(xml)
+  }
+
+  culprit = parts.first_where(part => not part.unknown.is_empty())
+  tree = Xml.parse(contents) catch e {
+    expect culprit is some(part) and e.reason.starts_with("undefined entity &{part.unknown};")
+    return
+  }
+
+  expect culprit is none
+  expect spot.value_in(tree) == padding + parts.map(part => part.meant).join("")
+}
+
+test "a default is refused if its entity is only declared later, or in a part that isn't read" {
+  subset = each(
+    `<!ATTLIST o c CDATA "&k;"><!ENTITY k "x">`,
+    `<!ENTITY % e SYSTEM "e.ent">%e;<!ATTLIST o c CDATA "&k;">`,
+  )
+
+  expect Xml.parse("<!DOCTYPE o SYSTEM 'o.dtd' [{subset}]><o/>") fails NotXml { .. }
 }
