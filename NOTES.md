@@ -20,6 +20,7 @@
 9. A rare code is listed with exactly the files that have it.
 10. The values of fields that can't get a list, such as ids, don't pile up in memory.
 11. `--kind` changes nothing that the schema says about a field that it doesn't name.
+12. A value is read as the file has it, or the file is named and refused.
 
 ## Other rules
 - An element is known by its own name and its parent's, so `name` in `customer` and `name` in `item`
@@ -40,7 +41,10 @@
   samples behind it. To have it followed, name it on the command line too, spelled as in the
   report.
 - A file may be in UTF-8, UTF-16 or any declared encoding that Python knows and that extends ASCII.
-  An external DTD isn't read, so text with one of its entities, such as `&nbsp;`, "isn't XML".
+- An external DTD isn't read. Nor is a parameter entity, or, unless the file is `standalone`, any
+  declaration after one is used. So a file that uses an entity from there, such as `&nbsp;`, "isn't
+  XML", and the reason names the entity. That goes for text, attributes and namespaces, directly or
+  through another entity, and for an attribute's default, even one that no element needs.
 - Whitespace around a value, comments, processing instructions and the order of attributes are
   ignored. All the text directly inside an element, between its children too, is one value.
 - A boolean is `true` or `false`. An integer may have a sign and leading zeros. A decimal has a

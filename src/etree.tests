@@ -135,9 +135,12 @@ const doctypes: List<(Text, Text)> = [
   ("", `<!ENTITY % e SYSTEM "e.ent">%e;<!ENTITY late "&no;">`),
 ]
 
-fn utf16(text: Str) -> List<u8> {
+fn utf16(text: Str, is_big_endian: Bool) -> List<u8> {
   var encoded = List<u8>()
-  for unit in "\u{feff}{text}".to_utf16() { encoded.put_le16(unit) }
+  for unit in text.to_utf16() {
+    if is_big_endian { encoded.put_be16(unit) } else { encoded.put_le16(unit) }
+  }
+
   encoded
 }
 
@@ -145,7 +148,7 @@ test "a value is read as it's written, or refused with the entity that's unknown
   var rng = random.new(seed)
   spot = each(Spot.all)
 
-  // Expat hands over a long tag in pieces of 1,024 bytes, which may cut a name in two.
+  // Expat converts a long tag to UTF-8 in pieces of 1,024 bytes, which may cut a name in two.
   padding = "x".repeat(if rng.below(2) == 0 { 1 } else { 1000 + rng.below(30) })
   parts = List.filled_by(1 + rng.below(2), _ => Spelling.all[rng.below(Spelling.all.size)])
   var value = padding + parts.map(part => part.xml).join(""), declarations = idle_declarations
@@ -157,10 +160,11 @@ test "a value is read as it's written, or refused with the entity that's unknown
   (external, ending) = doctypes[rng.below(doctypes.size)]
   subset = declarations + spot.declaration.replace("%", value) + ending
   xml = "<!DOCTYPE o {external} [{subset}]><o>{idle_content}{spot.content.replace("%", value)}</o>"
-  contents = match rng.below(3) {
+  contents = match rng.below(4) {
     0 => concat([xml])
     1 => concat(["<?xml version='1.0' encoding='ISO-8859-1'?>", xml])
-    else => utf16(xml)
+    2 => utf16("\u{feff}{xml}", rng.below(2) == 0)
+    else => utf16(xml, rng.below(2) == 0)
   }
 
   culprit = parts.first_where(part => not part.unknown.is_empty())
@@ -180,4 +184,21 @@ test "a default is refused if its entity is only declared later, or in a part th
   )
 
   expect Xml.parse("<!DOCTYPE o SYSTEM 'o.dtd' [{subset}]><o/>") fails NotXml { .. }
+}
+
+test "an entity that Expat refuses in an attribute is named too" {
+  xml = each(
+    `<!DOCTYPE o [<!ATTLIST o c CDATA "&k;"><!ENTITY % e SYSTEM "e.ent">%e;]><o/>`,
+    `<?xml version="1.0" standalone="yes"?><!DOCTYPE o SYSTEM "o.dtd"><o c="&lt;&k;">&no;</o>`,
+    `<!DOCTYPE o [<!ENTITY é "&k;">]><o c="&é;"/>`,
+  )
+
+  reason = {
+    _ = Xml.parse(xml)
+    ""
+  } catch e {
+    e.reason
+  }
+
+  expect reason.starts_with("undefined entity &k;: line 1, column ")
 }

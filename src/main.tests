@@ -592,8 +592,8 @@ test "a file with an unknown entity in an attribute is named, and refused" with 
     write_file("s/f.xml", `<!DOCTYPE o [<!ENTITY % e SYSTEM "e.ent">%e;]><o city="&euro;"/>`)
     stdout = """
       s/a.xml: left out, as it isn't XML: undefined entity &uuml;: line 1, column 27
-      s/c.xml: left out, as it isn't XML: undefined entity &ouml;: line 1, column 54
-      s/d.xml: left out, as it isn't XML: undefined entity &uuml;: line 1, column 63
+      s/c.xml: left out, as it isn't XML: undefined entity &ouml;: line 1, column 53
+      s/d.xml: left out, as it isn't XML: undefined entity &uuml;: line 1, column 51
       s/e.xml: left out, as it isn't XML: undefined entity &auml;: line 1, column 27
       s/f.xml: left out, as it isn't XML: undefined entity &euro;: line 1, column 46
       Learned from 1 of 6 files.
