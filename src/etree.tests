@@ -202,3 +202,13 @@ test "an entity that Expat refuses in an attribute is named too" {
 
   expect reason.starts_with("undefined entity &k;: line 1, column ")
 }
+
+test "a long declaration that has a known entity is read, in any encoding" {
+  value = "é" + "x".repeat(each(1015..1030))
+  xml = "<!DOCTYPE o [<!ENTITY e '{value}&lt;'>]><o>&e;</o>"
+  latin = concat([
+    "<?xml version='1.0' encoding='ISO-8859-1'?>",
+    xml.char_list().map(char => u8(Int(char))),
+  ])
+  expect text_of(each(concat([xml]), latin, utf16(xml, false))) == "{value}<"
+}
