@@ -27,6 +27,10 @@ class Builder(ElementTree.TreeBuilder):
     def doctype(self, *_):
         self.has_doctype = True
 
+    def read(self, source):
+        root = ElementTree.fromstring(source, ElementTree.XMLParser(target=self))
+        return Tree(flatten(root), [Prefix(name, uri) for name, uri in sorted(self.prefixes)])
+
 
 class EntityCheck:
     """Refuses an unknown entity in an attribute, which Expat drops if part of the DTD is unread.
@@ -46,9 +50,9 @@ class EntityCheck:
         parser.CharacterDataHandler = parser.CommentHandler = lambda _: None
         parser.ProcessingInstructionHandler = lambda *_: None
 
-    def run(self, contents):
+    def run(self, text):
         # In any other encoding, Expat would pass a long tag in pieces.
-        utf8 = contents.decode(encoding_of(contents)).encode()
+        utf8 = text.encode()
         try:
             self.parser.Parse(utf8, True)
         except expat.ExpatError as error:
@@ -102,25 +106,29 @@ def encoding_of(contents):
     return declared[1].decode().lower() if declared else "utf-8"
 
 
+def decoded(contents):
+    return contents.removeprefix(codecs.BOM_UTF8).decode(encoding_of(contents))
+
+
 def decoded_if_needed(contents):
     """Expat takes any encoding that it doesn't know to have one byte for each character."""
-    encoding = encoding_of(contents)
-    unmarked = contents.removeprefix(codecs.BOM_UTF8)
-    return contents if encoding in EXPAT_ENCODINGS else unmarked.decode(encoding)
+    return contents if encoding_of(contents) in EXPAT_ENCODINGS else decoded(contents)
 
 
 def read_tree(contents):
     builder = Builder()
-    parser = ElementTree.XMLParser(target=builder)
     try:
-        root = ElementTree.fromstring(decoded_if_needed(contents), parser)
+        tree = builder.read(decoded_if_needed(contents))
     except ElementTree.ParseError as error:
-        if builder.has_doctype and error.code == UNDEFINED_ENTITY:
-            EntityCheck().run(contents)  # Its reason may have the entity's name.
-        raise
+        if not builder.has_doctype or error.code != UNDEFINED_ENTITY:
+            raise
+        # ElementTree may not name the entity. It may also have imagined one, in a piece of a long
+        # declaration, which it doesn't do once the file is decoded.
+        EntityCheck().run(decoded(contents))
+        return Builder().read(decoded(contents))
     if builder.has_doctype:
-        EntityCheck().run(contents)
-    return Tree(flatten(root), [Prefix(name, uri) for name, uri in sorted(builder.prefixes)])
+        EntityCheck().run(decoded(contents))
+    return tree
 
 
 def flatten(root):
