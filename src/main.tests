@@ -626,3 +626,16 @@ test "known entities are read, and comments and CDATA use none" with scenarios {
     expect run_command("check schema new") == CommandResult { stdout: "4 of 4 files passed.\n" }
   })
 }
+
+test "a byte order mark wins over the declared encoding" with scenarios {
+  with_samples(() => {
+    write_file("schema", "document\n  a  \"é\"\n")
+    write_file("new/a.xml", "\u{feff}<?xml version='1.0' encoding='windows-1252'?><a>é</a>")
+    write_file("new/b.xml", "\u{feff}<?xml version='1.0' encoding='ISO-8859-1'?><a>é</a>")
+    write_file("new/c.xml", "<?xml version='1.0' encoding='ISO-8859-1'?><a>é</a>")
+    expect run_command("check schema new") == CommandResult {
+      exit_code: 1,
+      stdout: "new/c.xml: /: a is text \"Ã©\", not \"é\"\n2 of 3 files passed.\n",
+    }
+  })
+}
