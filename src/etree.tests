@@ -57,11 +57,21 @@ test "text is read in any encoding, however that's declared" {
   declaration = each(
     "<?xml version='1.0' encoding='{encoding}'?>",
     "<?xml version=\"1.0\"\r\n\tencoding = \"{encoding}\" standalone=\"yes\" ?>\n",
-    "\u{feff}<?xml version='1.0' encoding='{encoding}'?>",
   )
 
   encoded = codec.from_hex(hex) else panic("it's hex")
   expect text_of(concat([declaration, "<a>", encoded, "</a>"])) == text
+}
+
+test "after a byte order mark, a file is UTF-8 or is refused, whatever it declares" {
+  encoding = each(encodings.map(row => row.0) + ["US-ASCII", "UTF-16", "nope"])
+  doctype = each("", "<!DOCTYPE a SYSTEM 'a.dtd' [<!ENTITY é 'é'>]>")
+  start = "\u{feff}<?xml version='1.0' encoding='{encoding}'?>{doctype}<a>"
+  expect text_of("{start}é日</a>") == "é日"
+  for bad in ["e9", "80", "93fa", "c3", "c0a9", "eda080"] {
+    contents = concat([start, codec.from_hex(bad) else panic("it's hex"), "</a>"])
+    expect Xml.parse(contents) fails NotXml { .. }
+  }
 }
 
 test "bytes that aren't in the declared encoding are refused" {
