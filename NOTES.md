@@ -41,6 +41,7 @@
   samples behind it. To have it followed, name it on the command line too, spelled as in the
   report.
 - A file may be in UTF-8, UTF-16 or any declared encoding that Python knows and that extends ASCII.
+  After a UTF-8 byte order mark it's UTF-8 whatever it declares, and "isn't XML" if its bytes aren't.
 - An external DTD isn't read. Nor is a parameter entity, or, unless the file is `standalone`, any
   declaration after one is used. So a file that uses an entity from there, such as `&nbsp;`, "isn't
   XML", and the reason names the entity. That goes for text, attributes and namespaces, directly or

@@ -27,8 +27,9 @@ class Builder(ElementTree.TreeBuilder):
     def doctype(self, *_):
         self.has_doctype = True
 
-    def read(self, source):
-        root = ElementTree.fromstring(source, ElementTree.XMLParser(target=self))
+    def read(self, source, encoding=None):
+        """An `encoding` overrides the one that's declared."""
+        root = ElementTree.fromstring(source, ElementTree.XMLParser(target=self, encoding=encoding))
         return Tree(flatten(root), [Prefix(name, uri) for name, uri in sorted(self.prefixes)])
 
 
@@ -102,12 +103,12 @@ def encoding_of(contents):
         return "utf-16be"
     if contents.startswith(codecs.BOM_UTF16_LE) or contents[1:2] == b"\0":
         return "utf-16le"
-    declared = DECLARED_ENCODING.match(contents.removeprefix(codecs.BOM_UTF8))
+    declared = DECLARED_ENCODING.match(contents)  # This doesn't match after a byte order mark.
     return declared[1].decode().lower() if declared else "utf-8"
 
 
 def decoded(contents):
-    return contents.removeprefix(codecs.BOM_UTF8).decode(encoding_of(contents))
+    return contents.decode(encoding_of(contents))
 
 
 def decoded_if_needed(contents):
@@ -117,8 +118,9 @@ def decoded_if_needed(contents):
 
 def read_tree(contents):
     builder = Builder()
+    marked = "utf-8" if contents.startswith(codecs.BOM_UTF8) else None
     try:
-        tree = builder.read(decoded_if_needed(contents))
+        tree = builder.read(decoded_if_needed(contents), marked)
     except ElementTree.ParseError as error:
         if not builder.has_doctype or error.code != UNDEFINED_ENTITY:
             raise
