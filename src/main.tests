@@ -639,3 +639,11 @@ test "a byte order mark wins over the declared encoding" with scenarios {
     }
   })
 }
+
+test "a stylesheet instruction doesn't set the encoding" with scenarios {
+  with_samples(() => {
+    write_file("a.xml", `<?xml-stylesheet href="a.xsl" encoding="windows-1252"?><a>é</a>`)
+    expect run_command("learn a.xml -o schema --code a").exit_code == 0
+    expect last_block() == "document\n  a  \"é\""
+  })
+}
