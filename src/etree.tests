@@ -74,6 +74,19 @@ test "after a byte order mark, a file is UTF-8 or is refused, whatever it declar
   }
 }
 
+test "nothing but the XML declaration declares an encoding" {
+  (encoding, _, _) = each(encodings)
+  declaration = each("", "<?xml version='1.0'?>")
+  for opening in [
+    "<?xml-model", "<?xmlx", "<?xml.", "<?xml_", "<?xml1", "<?xmlé", "<?x", "<?x <?xml",
+  ] {
+    expect text_of("{declaration}{opening} version='1.0' encoding='{encoding}'?><a>é</a>") == "é"
+  }
+
+  expect text_of("{declaration}<!--<?xml version='1.0' encoding='{encoding}'?>--><a>é</a>") == "é"
+  expect text_of("{declaration}<xml encoding='{encoding}'>é</xml>") == "é"
+}
+
 test "bytes that aren't in the declared encoding are refused" {
   encoding = each("UTF-8", "utf8", "US-ASCII", "windows-1252", "Shift_JIS", "ISO-2022-JP")
   contents = concat(["<?xml version='1.0' encoding='{encoding}'?><a>", [0x81], "</a>"])
