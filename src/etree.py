@@ -6,7 +6,7 @@ from xml.parsers import expat
 
 from stet import Attribute, Node, NotXml, Prefix, Tree
 
-DECLARED_ENCODING = re.compile(rb"""<\?xml[^>]*\sencoding\s*=\s*["']([\w.-]+)""")
+DECLARED_ENCODING = re.compile(rb"""<\?xml(?=\s)[^>]*\sencoding\s*=\s*["']([\w.-]+)""")
 EXPAT_ENCODINGS = {"utf-8", "utf-16", "utf-16be", "utf-16le", "iso-8859-1", "us-ascii"}
 ENTITY_REFERENCE = re.compile(r"&([^#&;]+);")
 UNDEFINED_ENTITY = expat.errors.codes[expat.errors.XML_ERROR_UNDEFINED_ENTITY]
