@@ -1,4 +1,6 @@
 // These tests run the real main, and the real Python, on a simulated disk.
+import file_details
+import system
 import server/scenarios { CommandResult, read_file, read_file_bytes, run_command, write_file }
 
 const first_order = `<order id="1"><item><qty>2</qty></item><item><qty>2</qty></item></order>`
@@ -645,5 +647,43 @@ test "a stylesheet instruction doesn't set the encoding" with scenarios {
     write_file("a.xml", `<?xml-stylesheet href="a.xsl" encoding="windows-1252"?><a>é</a>`)
     expect run_command("learn a.xml -o schema --code a").exit_code == 0
     expect last_block() == "document\n  a  \"é\""
+  })
+}
+
+fn set_mode(path: Str, mode: Int) { file_details.chmod(system.any_path(path), mode) }
+
+test "a subfolder that can't be read counts as one unreadable file" with scenarios {
+  with_samples(() => {
+    for name in ["a", "b", "z", "lost+found/1", "lost+found/2"] {
+      write_file("s/{name}.xml", "<r/>")
+    }
+
+    set_mode("s/lost+found", 0)
+    expect run_command("learn s -o schema") == CommandResult {
+      exit_code: 1,
+      stdout: "s/lost+found: left out, as it can't be read: access is denied\n"
+        + "Learned from 3 of 4 files.\n{too_few}",
+    }
+
+    expect run_command("check schema s") == CommandResult {
+      exit_code: 1,
+      stdout: "s/lost+found: can't be read: access is denied\n3 of 4 files passed.\n",
+    }
+  })
+}
+
+test "a folder that's named on the command line has to be readable" with scenarios {
+  operands = each("s/closed", "s s/closed", "s/closed/ s")
+  with_samples(() => {
+    write_file("schema", "document\n  r\n")
+    for name in ["a", "closed/b"] { write_file("s/{name}.xml", "<r/>") }
+    set_mode("s/closed", each(0, 0x100, 0x40))
+    for command in ["learn {operands} -o schema", "check schema {operands}"] {
+      ended = run_command(command)
+      expect ended.exit_code == 2 and ended.stdout == ""
+      expect ended.stderr.contains("s/closed") and ended.stderr.ends_with(": access is denied\n")
+    }
+
+    expect read_file("schema") == "document\n  r\n"
   })
 }
