@@ -1,5 +1,6 @@
 // These tests run the real main, and the real Python, on a simulated disk.
 import file_details
+import random
 import system
 import server/scenarios { CommandResult, read_file, read_file_bytes, run_command, write_file }
 
@@ -650,6 +651,9 @@ test "a stylesheet instruction doesn't set the encoding" with scenarios {
   })
 }
 
+// What a folder's owner may do: nothing, list it but not look at its entries, or the reverse.
+const closed_modes = [0, 0x100, 0x40]
+
 fn set_mode(path: Str, mode: Int) { file_details.chmod(system.any_path(path), mode) }
 
 test "a subfolder that can't be read counts as one unreadable file" with scenarios {
@@ -677,7 +681,7 @@ test "a folder that's named on the command line has to be readable" with scenari
   with_samples(() => {
     write_file("schema", "document\n  r\n")
     for name in ["a", "closed/b"] { write_file("s/{name}.xml", "<r/>") }
-    set_mode("s/closed", each(0, 0x100, 0x40))
+    set_mode("s/closed", each(closed_modes))
     for command in ["learn {operands} -o schema", "check schema {operands}"] {
       ended = run_command(command)
       expect ended.exit_code == 2 and ended.stdout == ""
@@ -685,5 +689,52 @@ test "a folder that's named on the command line has to be readable" with scenari
     }
 
     expect read_file("schema") == "document\n  r\n"
+  })
+}
+
+// A tree that's being made up, how many of its files can be read, and what has to be named.
+data DrawnTree { rng: random.Rng, readable: Int, unreadable: List<Text> }
+
+// Whatever is below a closed folder is hidden, and isn't counted or named.
+fn DrawnTree.fill(edit self, folder: Str, depth: Int, is_hidden: Bool) {
+  write_file("{folder}/notes.txt", "hi")
+  for name in ["a", "a.xml", "b.xml"] {
+    path = "{folder}/{name}"
+    is_folder = depth < 3 and @rng.below(2) == 0
+    if not is_folder and name == "a" { continue }
+
+    is_closed = @rng.below(3) == 0
+    if is_folder {
+      @fill(path, depth + 1, is_hidden or is_closed)
+    } else {
+      write_file(path, "<r/>")
+    }
+
+    if is_closed {
+      set_mode(path, if is_folder { closed_modes[@rng.below(3)] } else { 0 })
+    }
+
+    if is_hidden { continue }
+    if is_closed { @unreadable.push(path) } else if not is_folder { @readable += 1 }
+  }
+}
+
+test "all that can be read is, and all the rest is named once" (seed: u64) with scenarios {
+  with_samples(() => {
+    write_file("s/good.xml", "<r/>")
+    var tree = DrawnTree { rng: random.new(seed), readable: 1, unreadable: [] }
+    tree.fill("s", 0, false)
+    operands = ["s", "s/", "s s"][tree.rng.below(3)]
+
+    named = tree.unreadable.sorted()
+    exit_code = min(named.size, 1)
+    share = "{tree.readable} of {(tree.readable + named.size).with_noun("file", "files")}"
+    left_out = named.map(path => "{path}: left out, as it can't be read: access is denied\n")
+    expect run_command("learn {operands} -o schema --rare 0")
+      == CommandResult { exit_code, stdout: "{left_out.join("")}Learned from {share}.\n" }
+
+    failed = named.map(path => "{path}: can't be read: access is denied\n")
+    expect run_command("check schema {operands}")
+      == CommandResult { exit_code, stdout: "{failed.join("")}{share} passed.\n" }
   })
 }
