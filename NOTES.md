@@ -14,7 +14,7 @@
 3. The order in which samples are read never changes the schema.
 4. A delivery passes only if it keeps to all that the schema says.
 5. A rare shape is listed with exactly the files that have it.
-6. No sample is overwritten, and none that can't be read is left out without my being told.
+6. No sample is overwritten, and nothing that can't be read is left out without my being told.
 7. A learned list has exactly the codes that the samples had.
 8. A value never passes `check` unless its line has that code, or a kind that takes it.
 9. A rare code is listed with exactly the files that have it.
@@ -33,6 +33,9 @@
   an `any order` may hang on a few files that aren't listed.
 - A sample that can't be read or isn't well-formed is named and left out, and the schema is still
   saved. If no sample is usable, or an operand doesn't exist, the old schema stays.
+- A subfolder that can't be read counts as one unreadable file, whatever it holds. If it's named on
+  the command line, either command exits with 2. A link to something inside it counts as another,
+  and is reported as leading out of the folder, since the two can't be told apart.
 - A schema can't be saved over any file that begins like XML, since `learn -o *` would otherwise
   overwrite the first sample. Nor can it be saved under a name that ends in .xml.
 - With `-o /dev/stdout`, the report goes to standard error.

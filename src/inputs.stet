@@ -6,16 +6,17 @@ import system
 import ./elements { Document }
 import ./etree { NotXml }
 
-// `name` is how the file is shown in reports.
-pub type Input { pub readonly name: Text, pub readonly path: Path, leads_out: Bool = false }
+// `name` is how the file is shown in reports, and `obstacle` is why it can't be read, if that was
+// clear when it was found.
+pub type Input { pub readonly name: Text, pub readonly path: Path, obstacle: Text? = none }
 
 pub data Unusable { reason: Text }
 
 pub fn has_xml_name(name: Str) -> Bool { name.lower_ascii().ends_with(".xml") }
 
 // A file counts whatever it's called, and a folder stands for the .xml files anywhere below it.
-// A link that leads out of the folder counts too, whatever it's called, since there may be samples
-// behind it. The result is sorted by name, and has no name twice.
+// A subfolder that can't be read counts too, as does a link that leads out of the folder, since
+// there may be samples behind them. The result is sorted by name, and has no name twice.
 pub fn find(operands: [cli.File]) -> List<Input> {
   named = Set.of(operands.map(operand => name_of(operand)))
   var found = List<Input>()
@@ -28,18 +29,25 @@ pub fn find(operands: [cli.File]) -> List<Input> {
     }
 
     folder = name_of(operand)
-    for entry in io.walk(path, _ => true) {
+    var obstacles = Map<Text, Text>()
+    entries =
+      io.walk(path, _ => true, on_failure: (below, e) => { obstacles[below] = "{e.reason}" })
+    for entry in entries {
       name = "{folder}/{entry.name}"
       if named.has(name) { continue }
-      leads_out = entry.stat.kind == :link and leaves_folder(path, entry.name)
-      if leads_out or (entry.stat.kind != :folder and has_xml_name(entry.name)) {
-        found.push(Input { name, path: entry.path, leads_out })
+      if entry.stat.kind == :link and leaves_folder(path, entry.name) {
+        obstacles[entry.name] = "the link leads out of the folder"
+      }
+
+      obstacle = obstacles.get(entry.name)
+      if obstacle is not none or (entry.stat.kind != :folder and has_xml_name(entry.name)) {
+        found.push(Input { name, path: entry.path, obstacle })
       }
     }
   }
 
   // A link may leave one operand and stay inside another. It's read, whichever came first.
-  found.sort_by(input => (input.name[..], input.leads_out))
+  found.sort_by(input => (input.name[..], input.obstacle is not none))
   found.dedup_by(input => input.name[..])
   found
 }
@@ -77,9 +85,7 @@ fn begins_like_xml(path: Path) -> Bool {
 }
 
 pub fn Input.load(self) -> Document {
-  if @leads_out {
-    fail Unusable { reason: "can't be read: the link leads out of the folder" }
-  }
+  if @obstacle is some(reason) { fail Unusable { reason: "can't be read: {reason}" } }
 
   contents = io.read(@path) catch e { fail Unusable { reason: "can't be read: {e.reason}" } }
   Document.parse(contents) catch NotXml(e) { fail Unusable { reason: "isn't XML: {e.reason}" } }
