@@ -384,6 +384,23 @@ test "one odd file is blamed for just its steps back, whatever the usual files' 
   expect Map.of(found, rarity => (rarity.shape, rarity.files)) == expected
 }
 
+// Each pair is a number of files, and the children that each of them has.
+fn found_among(groups: [(Size, Text)]) -> List<(Problem, List<Size>, Int)> {
+  found_in(groups.flat_map(((count, letters)) => List.filled(count, children(letters))))
+    .map(rarity => (rarity.shape, rarity.files, rarity.out_of))
+}
+
+test "one file that's out of order doesn't hide another" {
+  expect found_among([(80, "ab"), (13, "abc"), (5, "ac"), (1, "ca"), (1, "ba")])
+    == [(before("b", "a"), [99], 94)]
+  expect found_among([(92, "ab"), (3, "apb"), (3, "aqb"), (1, "bxa"), (1, "ba")]) == [
+    (:forbidden(:has("x")), [98], 100),
+    (before("b", "a"), [99], 100),
+    (:forbidden(:has("p")), [92, 93, 94], 100),
+    (:forbidden(:has("q")), [95, 96, 97], 100),
+  ]
+}
+
 // Each row has a file's values, between commas. The field always gets a list.
 fn rare_codes_in(rows: [Text], limit: Percent) -> List<(Text, List<Size>)> {
   samples = rows.map(row => "<r><a>{row.replace(",", "</a><a>")}</a></r>")
