@@ -401,6 +401,56 @@ test "one file that's out of order doesn't hide another" {
   ]
 }
 
+// Each file is a list of parents, and each letter of those is a child. Some children are seldom
+// there, and some parents have theirs shuffled.
+fn draw_parents(edit rng: random.Rng) -> List<List<Text>> {
+  var usual: List<Text> = ["a", "b", "c", "d", "e"]
+  rng.shuffle(edit usual)
+  odds = usual.map(_ => [1, 1, 2, 6, 20][rng.below(5)])
+  (slip_odds, most_parents) = (2 + rng.below(30), 1 + rng.below(3))
+  var files = List.filled(1 + rng.below(80), List<Text>())
+  for edit file in files {
+    for _ in 0..=rng.below(most_parents) {
+      var letters = List<Text>()
+      for at, letter in usual {
+        if rng.below(odds[at]) == 0 { letters.grow_by(1 + rng.below(5) / 3 * 2, letter) }
+      }
+
+      if rng.below(slip_odds) == 0 { rng.shuffle(edit letters) }
+      file.push(letters.join(""))
+    }
+  }
+
+  files
+}
+
+fn count_anywhere_before(files: [List<Text>], first: Str, second: Str) -> Int {
+  files.count(file => file.any(parent => parent.cut_text(first).1?.contains(second) == true))
+}
+
+test "an order that meets the rule is listed with its files, whatever else is in the pile" (
+  seed: u64,
+  limit: Percent,
+) {
+  var rng = random.new(seed)
+  files = draw_parents(edit rng)
+  samples = files.map(file => "<all>{file.map(parent => children(parent)).join("")}</all>")
+  found = found_in(samples, limit)
+  numbers = List.filled_by(files.size, at => Size(at))
+  for a in "a b c d e".words() {
+    for b in "a b c d e".words().filter(other => other != a) {
+      direct = numbers.filter(at => files[at].any(parent => parent.contains("{b}{a}")))
+      both = files.count(file => file.join("").contains(a) and file.join("").contains(b))
+      if not direct.is_empty()
+          and 2 * count_anywhere_before(files, a, b) > both
+          and 100 * count_anywhere_before(files, b, a) <= limit * both {
+        place = Place { parent: "all", name: "r" }
+        expect found.has(Rarity { place, shape: before(b, a), files: direct, out_of: both })
+      }
+    }
+  }
+}
+
 // Each row has a file's values, between commas. The field always gets a list.
 fn rare_codes_in(rows: [Text], limit: Percent) -> List<(Text, List<Size>)> {
   samples = rows.map(row => "<r><a>{row.replace(",", "</a><a>")}</a></r>")
