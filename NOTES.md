@@ -21,6 +21,8 @@
 10. The values of fields that can't get a list, such as ids, don't pile up in memory.
 11. `--kind` changes nothing that the schema says about a field that it doesn't name.
 12. A value is read as the file has it, or the file is named and refused.
+13. An order that meets README.md's rule for rare orders is listed with exactly its files, in
+    whatever order the samples are read.
 
 ## Other rules
 - An element is known by its own name and its parent's, so `name` in `customer` and `name` in `item`
@@ -29,8 +31,8 @@
   edit the schema.
 - A file that has two names, as through a link, counts twice unless both are spelled the same way.
 - Children that were never seen together are put in order by name, and `check` enforces that order.
-- An order is only rare among the files that have both children, and only neighbors are compared. So
-  an `any order` may hang on a few files that aren't listed.
+- A file has both children of an order even if they're in different parents of the same block. One
+  with `a b a` has them both ways around.
 - A sample that can't be read or isn't well-formed is named and left out, and the schema is still
   saved. If no sample is usable, or an operand doesn't exist, the old schema stays.
 - A subfolder that can't be read counts as one unreadable file, whatever it holds. If it's named on
@@ -69,8 +71,8 @@
 - A kind isn't listed as rare if it would pass as a usual one, as an integer does among decimals.
   Nor is an order, among children that have no usual one.
 - "b comes before a" means directly before. So where a b is usual and x is rare, a file with b x a
-  is listed for x and not for its order. A rare few such files don't stop one with b a from being
-  listed.
+  is listed for x and not for its order. It still counts as having b before a under the rule for
+  rare orders.
 - `check` reports an unexpected element once, and nothing inside it.
 - The root's own text is a field of the `document` block, so it can get a list of codes too.
 - If several `--code` names match nothing, all of them are named. One with a prefix never matches.

@@ -7,6 +7,7 @@ import ./codes { FilesByCode, count_with_any, is_code, is_complete }
 import ./elements { Document, Place, document_place }
 import ./facts { Fact }
 import ./kinds { Kind, accepts, kind_of }
+import ./lineups { Orders }
 import ./order { Link, Member, arrange, cycles_in_order }
 import ./schema { Rule, Schema, Slot }
 import ./sightings { Sightings, files_at, files_lacking, files_showing, files_with_code, has_code }
@@ -442,18 +443,26 @@ fn rare_orders(place: Place, rule: Rule, survey: Survey, limit: Percent) -> List
     }
   }
 
+  if by_step.is_empty() { return [] }
+
+  orders = survey.lineups.at(place)
   var found = List<Rarity>()
   for step in by_step.keys().sorted() {
     invariant every rarity in found { rarity.is_true_of(survey.samples, limit) }
 
     links = by_step[step].sorted_by(link => (link.first[..], link.second[..]))
-    for link in odd_links(links, seen, limit) {
+    having_both = links.map(link => seen.count_having_both(link.first, link.second))
+    odd = Set.of(odd_links(links, having_both, seen, limit))
+    for at, link in links {
       invariant every rarity in found { rarity.is_true_of(survey.samples, limit) }
+
+      out_of = having_both[at]
+      if not is_rare(link.count, out_of, limit) { continue }
+      if not (odd.has(link) or goes_against_most(link, out_of, orders, limit)) { continue }
 
       proof sightings.having_both_means(seen, survey.samples, place, link.first, link.second)
       prove link.count == seen.showing(:precedes(link.first, link.second)).size
       fact = Fact.precedes(link.first, link.second)
-      out_of = seen.count_having_both(link.first, link.second)
       found.push(Rarity { place, shape: :forbidden(fact), files: seen.showing(fact), out_of })
     }
   }
@@ -461,14 +470,17 @@ fn rare_orders(place: Place, rule: Rule, survey: Survey, limit: Percent) -> List
   found
 }
 
+// Whether few of the files with both children have them in the link's order, at any distance, and
+// most have them the other way around. No other child has a say in this.
+fn goes_against_most(link: Link, having_both: Size, orders: Orders, limit: Percent) -> Bool {
+  not orders.is_in_more_than(link.first, link.second, having_both * limit / 100)
+    and orders.is_in_more_than(link.second, link.first, having_both / 2)
+}
+
 // Returns the rare links that go against a group's usual order, and that its common links don't
 // excuse. That order is worked out again by files, so that one huge file can't set it.
-fn odd_links(links: [Link], seen: Sightings, limit: Percent) -> List<Link> {
-  claim every link in result {
-    links.has(link)
-      and 0 < link.count * 100 <= seen.count_having_both(link.first, link.second) * limit
-  }
-
+// `having_both` has, for each link, how many files have both of its children.
+fn odd_links(links: [Link], having_both: [Int], seen: Sightings, limit: Percent) -> List<Link> {
   // A group is a cycle, so each of its members begins some link.
   names = Set.of(links.map(link => link.first)).keys()
   in_group = count_files(links, seen)
@@ -480,9 +492,10 @@ fn odd_links(links: [Link], seen: Sightings, limit: Percent) -> List<Link> {
     Member { name, count: if is_rare(having, in_group, limit) { in_group } else { having } }
   })
 
-  common = links.filter(
-    link => not is_rare(link.count, seen.count_having_both(link.first, link.second), limit)
-  )
+  var common = List<Link>()
+  for at, link in links {
+    if not is_rare(link.count, having_both[at], limit) { common.push(link) }
+  }
 
   // The common links settle the usual order, and all the links only vote on what they leave open.
   voted = arrange(members, links).keys()

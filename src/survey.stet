@@ -7,6 +7,7 @@ import ./examples { Examples, examples_ignore_order }
 import ./infer { infer, rules_ignore_order }
 import ./kind_options { KindOptions, given_kind }
 import ./kinds { Kind }
+import ./lineups { Lineups }
 import ./names { Namespaces }
 import ./reader { read_schema }
 import ./schema { FieldList, Schema, Slot, equal_schemas_sort_alike, kinds_allow, lists_allow }
@@ -20,6 +21,7 @@ pub type Survey {
   pub readonly examples: Examples,
   pub readonly codes: Codes,
   pub readonly sightings: Map<Place, Sightings>,
+  pub readonly lineups: Lineups,
   prefixes: Set<Prefix>,
   pub readonly samples: ProofOnly<List<Document>> = proof_only([]),
 }
@@ -44,6 +46,7 @@ pub fn Survey.new(options: CodeOptions = CodeOptions {}) -> Survey {
     examples: Examples(),
     codes: Codes(options),
     sightings: Map(),
+    lineups: Lineups(),
     prefixes: Set(),
   }
 }
@@ -64,6 +67,7 @@ pub fn Survey.add(edit self, file_name: Str, document: Document) {
   }
 
   @codes.add(@files.size, document)
+  @lineups.add(@files.size, document)
   @prefixes.extend(document.prefixes)
   @files.push(file_name)
 }
