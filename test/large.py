@@ -111,6 +111,41 @@ def test_time_grows_with_the_input():
         assert all(large < 16 * small + 1 for small, large in zip(*times)), (name, times)
 
 
+def test_many_rare_orders():
+    """Neither the pairs of a wide element nor a child that's in every lineup may cost a square."""
+
+    def each(template, numbers):
+        return f"<r>{''.join(template.replace('#', str(number)) for number in numbers)}</r>"
+
+    def piles(size):
+        up, down = range(size), range(size)[::-1]
+        usual, swapped = each("<i><a/><k#/></i>", up), each("<i><k#/><a/></i>", up)
+        return {
+            "reversed": [each("<k#/>", up), each("<k#/>", up), each("<k#/>", down)],
+            "swapped": [usual, usual, swapped],
+            "distant": [usual, each("<i><k#/><x/><a/></i>", up), swapped],
+        }
+
+    for name in piles(0):
+        times = []
+        for size in 2_000, 16_000:
+            save(f"{name}{size}", piles(size)[name])
+            times.append(seconds("learn", f"{name}{size}", "-o", "out", "--rare", "34"))
+        assert times[1] < 16 * times[0] + 1, (name, times)
+
+    report = run("learn", "distant16000", "-o", "out", "--rare", "34")
+    assert report.count(" (1 of 3 files)\n  distant16000/0000.xml") == 16_000
+
+
+def test_many_entities():
+    chain = "".join(f'<!ENTITY e{n + 1} "&e{n};">' for n in range(1_000))
+    start = f'<!DOCTYPE r SYSTEM "r.dtd" [<!ENTITY e0 "1">{chain}]><r>' + '<a b="&e9;"/>' * 50_000
+    save("entities", [start + '<a b="&e1000;"/></r>', start + '<a b="&e1001;"/></r>'])
+    report = run("learn", "entities", "-o", "out", exit_code=1)
+    assert "0001.xml: left out, as it isn't XML: undefined entity &e1001;" in report
+    assert "@b  integer" in Path("out").read_text()
+
+
 def test_long_lists():
     def pile(letter):
         return (
@@ -154,5 +189,7 @@ test_thousands_of_files()
 test_extreme_files()
 test_many_optional_children()
 test_time_grows_with_the_input()
+test_many_rare_orders()
+test_many_entities()
 test_long_lists()
 test_many_given_kinds()
