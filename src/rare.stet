@@ -4,12 +4,12 @@
 // have one, and listing those files would help nobody.
 import ./check { Problem }
 import ./codes { FilesByCode, count_with_any, is_code, is_complete }
-import ./elements { Document, Place, document_place }
+import ./elements { Document, Element, Place, document_place, is_attribute }
 import ./facts { Fact }
 import ./kinds { Kind, accepts, kind_of }
-import ./lineups { Orders }
+import ./lineups { Orders, comes_before, count_with_order }
 import ./order { Link, Member, arrange, cycles_in_order }
-import ./schema { Rule, Schema, Slot }
+import ./schema { Rule, Schema, Slot, children_keep_their_order }
 import ./sightings { Sightings, files_at, files_lacking, files_showing, files_with_code, has_code }
 import ./survey { Survey }
 
@@ -143,6 +143,45 @@ spec fn covers_slot(
     and (slot.codes.is_empty() or covers_codes(found, samples, place, name, limit))
 }
 
+// Some file has `first` directly before `second`. Of the files with both, most have them the other
+// way around, and only a rare few this way, at any distance.
+spec fn is_rare_order(
+  samples: [Document],
+  place: Place,
+  first: Text,
+  second: Text,
+  limit: Int,
+) -> Bool {
+  opaque
+  both = chances(samples, place, :forbidden(:precedes(first, second)))
+  not files_showing(samples, place, :precedes(first, second)).is_empty()
+    and count_with_order(samples, place, second, first) * 2 > both
+    and count_with_order(samples, place, first, second) * 100 <= both * limit
+}
+
+spec fn share_a_step(rule: Rule, first: Text, second: Text) -> Bool {
+  rule.slots.get(first) is some(one)
+    and rule.slots.get(second) is some(other)
+    and one.step == other.step
+}
+
+// Each rare order in the rule's groups is listed. `no_order_is_missed` shows that there are no
+// others.
+spec fn covers_orders(
+  found: [Rarity],
+  samples: [Document],
+  place: Place,
+  rule: Rule,
+  limit: Int,
+) -> Bool {
+  opaque
+  every first: Text, second: Text {
+    if share_a_step(rule, first, second) and is_rare_order(samples, place, first, second, limit) {
+      lists(found, place, :forbidden(:precedes(first, second)))
+    }
+  }
+}
+
 // What's covered stays so, as the list grows or is sorted.
 proof fn stays_covered(was: [Rarity], now: [Rarity], samples: [Document], limit: Int) {
   require every place: Place, shape: Problem {
@@ -152,6 +191,12 @@ proof fn stays_covered(was: [Rarity], now: [Rarity], samples: [Document], limit:
   claim every place: Place, name: Text, slot: Slot {
     if covers_slot(was, samples, place, name, slot, limit) {
       covers_slot(now, samples, place, name, slot, limit)
+    }
+  }
+
+  claim every place: Place, rule: Rule {
+    if covers_orders(was, samples, place, rule, limit) {
+      covers_orders(now, samples, place, rule, limit)
     }
   }
 }
@@ -176,6 +221,10 @@ pub fn rarities(schema: Schema, survey: Survey, limit: Percent) -> List<Rarity> 
     }
   }
 
+  claim every place, rule in schema.rules {
+    covers_orders(result, survey.samples, place, rule, limit)
+  }
+
   var found = List<Rarity>()
   places = schema.rules.keys().sorted()
   for at, place in places {
@@ -186,23 +235,126 @@ pub fn rarities(schema: Schema, survey: Survey, limit: Percent) -> List<Rarity> 
       }
     }
 
+    invariant every done in places[..at] {
+      covers_orders(found, survey.samples, done, schema.rules[done], limit)
+    }
+
     rule = schema.rules[place]
     spec earlier = found
     fields = rare_fields(place, rule, survey, limit)
     found.extend(fields)
-    found.append(rare_orders(place, rule, survey, limit))
+    orders = rare_orders(place, rule, survey, limit)
+    found.extend(orders)
     proof stays_covered(earlier, found, survey.samples, limit)
     proof stays_covered(fields, found, survey.samples, limit)
+    proof stays_covered(orders, found, survey.samples, limit)
   }
 
   prove every place, rule in schema.rules {
     every name, slot in rule.slots { covers_slot(found, survey.samples, place, name, slot, limit) }
   }
 
+  prove every place, rule in schema.rules {
+    covers_orders(found, survey.samples, place, rule, limit)
+  }
+
   spec unsorted = found
   found.sort_by(rarity => rarity.files.size)
   proof stays_covered(unsorted, found, survey.samples, limit)
   found
+}
+
+spec fn has_attributes_first(element: Element) -> Bool {
+  every i, earlier in element.fields {
+    is_attribute(earlier.name)
+      or every j in i..element.fields.size { not is_attribute(element.fields[j].name) }
+  }
+}
+
+// With any schema that the samples pass, as a learned one is, every rare order is listed.
+pub proof fn no_order_is_missed(
+  schema: Schema,
+  survey: Survey,
+  limit: Percent,
+  place: Place,
+  first: Text,
+  second: Text,
+) {
+  require every element in survey.counts.seen {
+    schema.allows(element) and has_attributes_first(element)
+  }
+
+  require is_rare_order(survey.samples, place, first, second, limit)
+  claim if rarities(schema, survey, limit) returns found {
+    lists(found, place, :forbidden(:precedes(first, second)))
+  }
+
+  prove every sample in survey.samples {
+    every element in sample.elements { survey.counts.seen.has(element) }
+  }
+
+  is_in_a_group(schema, survey.samples, limit, place, first, second)
+}
+
+proof fn is_in_a_group(
+  schema: Schema,
+  samples: [Document],
+  limit: Percent,
+  place: Place,
+  first: Text,
+  second: Text,
+) {
+  require every sample in samples {
+    every element in sample.elements { schema.allows(element) and has_attributes_first(element) }
+  }
+
+  require is_rare_order(samples, place, first, second, limit)
+  claim schema.rules.get(place) is some(rule) and share_a_step(rule, first, second)
+
+  lineups.direct_orders_count(samples, place, first, second)
+  keeps_order(schema, samples, place, first, second)
+  keeps_order(schema, samples, place, second, first)
+}
+
+proof fn keeps_order(schema: Schema, samples: [Document], place: Place, first: Text, second: Text) {
+  require every sample in samples {
+    every element in sample.elements { schema.allows(element) and has_attributes_first(element) }
+  }
+
+  require count_with_order(samples, place, first, second) > 0
+  claim schema.rules.get(place) is some(rule) and is_in_order(rule, first, second)
+
+  prove every sample in samples {
+    every element in sample.elements {
+      if element.place == place and comes_before(element.fields, first, second) {
+        schema.rules.get(place) is some(rule) and is_in_order(rule, first, second)
+      }
+    }
+  } by {
+    if schema.rules.get(place) is some(rule) and element.place == place {
+      element_keeps_order(rule, element, first, second)
+    }
+  }
+}
+
+spec fn is_in_order(rule: Rule, first: Text, second: Text) -> Bool {
+  rule.slots.get(first) is some(one)
+    and rule.slots.get(second) is some(other)
+    and one.step <= other.step
+}
+
+proof fn element_keeps_order(rule: Rule, element: Element, first: Text, second: Text) {
+  require rule.allows(element.fields), has_attributes_first(element)
+  claim if comes_before(element.fields, first, second) { is_in_order(rule, first, second) }
+
+  spec fields = element.fields
+  prove every i in 0..fields.size, j in 0..fields.size {
+    if i < j and not is_attribute(fields[i].name) {
+      is_in_order(rule, fields[i].name, fields[j].name)
+    }
+  } by {
+    children_keep_their_order(rule, fields, i, j)
+  }
 }
 
 fn rare_fields(place: Place, rule: Rule, survey: Survey, limit: Percent) -> List<Rarity> {
@@ -426,14 +578,75 @@ proof fn in_own_tail(samples: [Document], place: Place, name: Text, code: Text) 
 // A rule only allows "any order" where samples disagreed, so the culprits are inside those groups.
 fn rare_orders(place: Place, rule: Rule, survey: Survey, limit: Percent) -> List<Rarity> {
   claim every rarity in result { rarity.is_true_of(survey.samples, limit) }
+  claim covers_orders(result, survey.samples, place, rule, limit)
 
   seen = survey.sightings[place]
   prove seen.describes(survey.samples, place)
+  by_step = links_by_step(rule, seen)
+  if by_step.is_empty() { return [] }
+
+  orders = survey.lineups.at(place)
+  var found = List<Rarity>()
+  steps = by_step.keys().sorted()
+  for at, step in steps {
+    invariant every rarity in found { rarity.is_true_of(survey.samples, limit) }
+    invariant every done in steps[..at] {
+      covers_links(found, survey.samples, place, by_step[done], limit)
+    }
+
+    links = by_step[step].sorted_by(link => (link.first[..], link.second[..]))
+    found.append(rare_links(place, links, seen, orders, limit))
+  }
+
+  prove every _, group in by_step { covers_links(found, survey.samples, place, group, limit) }
+  found
+}
+
+spec fn is_seen(link: Link, seen: Sightings) -> Bool {
+  link.count == seen.showing(:precedes(link.first, link.second)).size
+}
+
+spec fn covers_links(
+  found: [Rarity],
+  samples: [Document],
+  place: Place,
+  links: [Link],
+  limit: Int,
+) -> Bool {
+  every link in links {
+    if is_rare_order(samples, place, link.first, link.second, limit) {
+      lists(found, place, :forbidden(:precedes(link.first, link.second)))
+    }
+  }
+}
+
+spec fn has_link(by_step: Map<Int, List<Link>>, step: Int, first: Text, second: Text) -> Bool {
+  by_step.get(step) is some(group)
+    and any link in group { link.first == first and link.second == second }
+}
+
+// The links inside each "any order" group, counted by files.
+fn links_by_step(rule: Rule, seen: Sightings) -> Map<Int, List<Link>> {
+  claim every _, group in result {
+    every link in group { is_seen(link, seen) }
+  }
+
+  claim every first: Text, second: Text {
+    if share_a_step(rule, first, second) and seen.by_fact.has(:precedes(first, second)) {
+      has_link(result, rule.slots[first].step, first, second)
+    }
+  }
+
   var by_step = Map<Int, List<Link>>()
   for fact, files in seen.by_fact {
     invariant every _, group in by_step {
-      every link in group {
-        link.count == seen.showing(:precedes(link.first, link.second)).size
+      every link in group { is_seen(link, seen) }
+    }
+
+    invariant every first: Text, second: Text {
+      if share_a_step(rule, first, second) and seen.by_fact.has(:precedes(first, second)) {
+        _rest.has(:precedes(first, second))
+          or has_link(by_step, rule.slots[first].step, first, second)
       }
     }
 
@@ -443,25 +656,35 @@ fn rare_orders(place: Place, rule: Rule, survey: Survey, limit: Percent) -> List
     }
   }
 
-  if by_step.is_empty() { return [] }
+  by_step
+}
 
-  orders = survey.lineups.at(place)
+// `links` are those of one group.
+fn rare_links(
+  place: Place,
+  links: [Link],
+  seen: Sightings,
+  orders: Orders,
+  limit: Percent,
+) -> List<Rarity> {
+  proved require orders.place == place and seen.describes(orders.samples, place)
+  proved require every link in links { is_seen(link, seen) }
+  claim every rarity in result { rarity.is_true_of(orders.samples, limit) }
+  claim covers_links(result, orders.samples, place, links, limit)
+
+  having_both = links.map(link => seen.count_having_both(link.first, link.second))
+  odd = Set.of(odd_links(links, having_both, seen, limit))
   var found = List<Rarity>()
-  for step in by_step.keys().sorted() {
-    invariant every rarity in found { rarity.is_true_of(survey.samples, limit) }
+  for at, link in links {
+    invariant every rarity in found { rarity.is_true_of(orders.samples, limit) }
+    invariant covers_links(found, orders.samples, place, links[..at], limit)
 
-    links = by_step[step].sorted_by(link => (link.first[..], link.second[..]))
-    having_both = links.map(link => seen.count_having_both(link.first, link.second))
-    odd = Set.of(odd_links(links, having_both, seen, limit))
-    for at, link in links {
-      invariant every rarity in found { rarity.is_true_of(survey.samples, limit) }
-
-      out_of = having_both[at]
-      if not is_rare(link.count, out_of, limit) { continue }
-      if not (odd.has(link) or goes_against_most(link, out_of, orders, limit)) { continue }
-
-      proof sightings.having_both_means(seen, survey.samples, place, link.first, link.second)
-      prove link.count == seen.showing(:precedes(link.first, link.second)).size
+    proof sightings.having_both_means(seen, orders.samples, place, link.first, link.second)
+    proof lineups.direct_orders_count(orders.samples, place, link.first, link.second)
+    prove link.count == seen.showing(:precedes(link.first, link.second)).size
+    out_of = having_both[at]
+    if is_rare(link.count, out_of, limit)
+        and (odd.has(link) or goes_against_most(link, out_of, orders, limit)) {
       fact = Fact.precedes(link.first, link.second)
       found.push(Rarity { place, shape: :forbidden(fact), files: seen.showing(fact), out_of })
     }

@@ -360,6 +360,19 @@ pub proof fn set_counted(files: Set<Size>, samples: [Document], passes: fn([Elem
   same_size(files, wanted)
 }
 
+// A set of some of the files that pass a test is no larger than their count.
+pub proof fn subset_counted(files: Set<Size>, samples: [Document], passes: fn([Element]) -> Bool) {
+  require every file in files.keys() { file < samples.size and passes(samples[file].elements) }
+  claim files.size <= samples.count(sample => passes(sample.elements))
+
+  spec wanted = files_where(samples, passes)
+  prove every file: Int {
+    wanted.has(file) == (0 <= file < samples.size and passes(samples[file].elements))
+  }
+
+  pigeonhole(files.keys().map(file => Int(file)), file => file, wanted)
+}
+
 proof fn same_size(files: Set<Size>, wanted: [Int]) {
   require wanted.all_distinct(file => file)
   require every file in files.keys() { wanted.has(file) }

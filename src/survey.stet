@@ -27,6 +27,7 @@ pub type Survey {
 }
   claim @files.size == @samples.size
   claim describe_all(@sightings, @samples) and @codes.samples == @samples
+  claim @lineups.samples == @samples
   claim @counts.seen == elements_of(@samples) and @examples.seen == elements_of(@samples)
   claim every prefix: Prefix {
     @prefixes.has(prefix) == any sample in @samples { sample.prefixes.has(prefix) }
