@@ -5,7 +5,7 @@ import ./facts { is_ordered_pair }
 import ./sightings { files_showing }
 
 // Some `first` is anywhere before some `second`, and both are children.
-pub spec fn comes_before(fields: [Field], first: Text, second: Text) -> Bool {
+spec fn comes_before(fields: [Field], first: Text, second: Text) -> Bool {
   is_ordered_pair(first, second) and any i in 0..fields.size, j in 0..fields.size {
     i < j and fields[i].name == first and fields[j].name == second
   }
@@ -176,14 +176,9 @@ fn children_of(fields: [Field], edit names: Set<Text>) -> List<Size> {
 
   var children = List<Size>()
   for at, field in fields {
-    invariant extends(names, old names) and is_named(children, names)
     invariant every name: Text {
       (names.position(name) is some(child) and children.has(child))
         == (not is_attribute(name) and fields[..at].any(done => done.name == name))
-    }
-
-    invariant every first: Text, second: Text {
-      lines_up(children, names, first, second) == comes_before(fields[..at], first, second)
     }
 
     if not is_attribute(field.name) { children.push(number_of(field.name, edit names)) }

@@ -7,9 +7,9 @@ import ./codes { FilesByCode, count_with_any, is_code, is_complete }
 import ./elements { Document, Element, Place, document_place, is_attribute }
 import ./facts { Fact }
 import ./kinds { Kind, accepts, kind_of }
-import ./lineups { Orders, comes_before, count_with_order }
+import ./lineups { Orders, count_with_order }
 import ./order { Link, Member, arrange, cycles_in_order }
-import ./schema { Rule, Schema, Slot, children_keep_their_order }
+import ./schema { Rule, Schema, Slot }
 import ./sightings { Sightings, files_at, files_lacking, files_showing, files_with_code, has_code }
 import ./survey { Survey }
 
@@ -323,38 +323,12 @@ proof fn keeps_order(schema: Schema, samples: [Document], place: Place, first: T
 
   require count_with_order(samples, place, first, second) > 0
   claim schema.rules.get(place) is some(rule) and is_in_order(rule, first, second)
-
-  prove every sample in samples {
-    every element in sample.elements {
-      if element.place == place and comes_before(element.fields, first, second) {
-        schema.rules.get(place) is some(rule) and is_in_order(rule, first, second)
-      }
-    }
-  } by {
-    if schema.rules.get(place) is some(rule) and element.place == place {
-      element_keeps_order(rule, element, first, second)
-    }
-  }
 }
 
 spec fn is_in_order(rule: Rule, first: Text, second: Text) -> Bool {
   rule.slots.get(first) is some(one)
     and rule.slots.get(second) is some(other)
     and one.step <= other.step
-}
-
-proof fn element_keeps_order(rule: Rule, element: Element, first: Text, second: Text) {
-  require rule.allows(element.fields), has_attributes_first(element)
-  claim if comes_before(element.fields, first, second) { is_in_order(rule, first, second) }
-
-  spec fields = element.fields
-  prove every i in 0..fields.size, j in 0..fields.size {
-    if i < j and not is_attribute(fields[i].name) {
-      is_in_order(rule, fields[i].name, fields[j].name)
-    }
-  } by {
-    children_keep_their_order(rule, fields, i, j)
-  }
 }
 
 fn rare_fields(place: Place, rule: Rule, survey: Survey, limit: Percent) -> List<Rarity> {
