@@ -62,6 +62,8 @@ class EntityCheck:
             if error.code == UNDEFINED_ENTITY and not rest.startswith(b"&"):
                 self.check(rest.decode())
             raise
+        finally:
+            del self.parser  # Its handlers refer back here, which would keep its buffers alive.
 
     def start_doctype(self, *_):
         self.in_doctype = True
