@@ -1,12 +1,10 @@
 # Notes
 
 ## Open questions
-- **What should `--kind` do if a sample has a value that KIND doesn't take?** The ticket puts KIND
-  alone on the line, but then that sample would fail its own schema, against rule 1. So the rule wins:
-  - If the field was ever empty, its line keeps `empty`, as it does beside a list: `empty | text`.
-  - For any other such value, as `n/a` under `--kind fee=decimal`, `learn` lists the files on
-    standard error, saves nothing and exits with 2. It could write `decimal | text` instead, but
-    `check` would then pass any fee at all.
+- **Should a file be refused if its DOCTYPE gives an attribute a default after using a parameter
+  entity,** as in `%e;<!ATTLIST o c CDATA "x">`? The parser ignores that default, as XML requires,
+  since the unread entity might have given another. So `<o/>` has no `c`, which strains rule 12. But
+  a file that uses no unknown entity is to be read as before, so it isn't refused.
 
 ## Rules that must always hold
 1. Every sample used for learning passes the resulting schema.
@@ -46,7 +44,8 @@
   samples behind it. To have it followed, name it on the command line too, spelled as in the
   report.
 - A file may be in UTF-8, UTF-16 or any declared encoding that Python knows and that extends ASCII.
-  After a UTF-8 byte order mark it's UTF-8 whatever it declares, and "isn't XML" if its bytes aren't.
+  Only the XML declaration declares one. After a UTF-8 byte order mark, a file is UTF-8 whatever it
+  declares, and "isn't XML" if its bytes aren't.
 - An external DTD isn't read. Nor is a parameter entity, or, unless the file is `standalone`, any
   declaration after one is used. So a file that uses an entity from there, such as `&nbsp;`, "isn't
   XML", and the reason names the entity. That goes for text, attributes and namespaces, directly or
@@ -69,10 +68,12 @@
 - Rarity counts files and not elements, out of those that have the parent, the field or both
   children. So at 5% it takes 20 such files for anything to be rare.
 - A kind isn't listed as rare if it would pass as a usual one, as an integer does among decimals.
-  Nor is an order, among children that have no usual one.
+  Nor is an order, among children that have no usual one, unless it meets the rule for rare orders.
 - "b comes before a" means directly before. So where a b is usual and x is rare, a file with b x a
   is listed for x and not for its order. It still counts as having b before a under the rule for
   rare orders.
+- `learn` keeps each different sequence of an element's children, so its memory grows with how many
+  there are. Longer runs of the same children add nothing.
 - `check` reports an unexpected element once, and nothing inside it.
 - The root's own text is a field of the `document` block, so it can get a list of codes too.
 - If several `--code` names match nothing, all of them are named. One with a prefix never matches.
