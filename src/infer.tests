@@ -1,11 +1,8 @@
 import ./check { Checker }
 import ./elements { Document, document_place }
+import ./helpers { counts_of }
 
-fn learned(samples: [Str]) -> Schema {
-  var counts = Counts()
-  for xml in samples { counts.add_all(Counts.of(Document.parse(xml).elements)) }
-  infer(counts)
-}
+fn learned(samples: [Str]) -> Schema { infer(counts_of(samples)) }
 
 test "a rule has each field's place in the order, count and kinds" {
   schema = learned([`<r id="1"><z>1</z><y/><y/></r>`, `<r id="x"><z>1.5</z></r>`])

@@ -1,4 +1,5 @@
-import ./elements { Document, document_place }
+import ./elements { document_place }
+import ./helpers { counts_of }
 
 test "each of the seven kinds can be set, and a repeat counts once" {
   word = each("boolean", "integer", "decimal", "date", "time", "datetime", "text")
@@ -30,10 +31,8 @@ test "a name matches in any namespace, and an attribute's begins with @" {
   expect options.kind_for(each("@a", "b", "A", "aa", `{a}b`)) is none
 }
 
-fn counts_of(xml: Str) -> Counts { Counts.of(Document.parse(xml).elements) }
-
 test "a name matches a field in any block, even the root or one that's always empty" {
-  counts = counts_of(`<r xmlns:p="urn:p"><b k=""><p:a>1</p:a></b></r>`)
+  counts = counts_of([`<r xmlns:p="urn:p"><b k=""><p:a>1</p:a></b></r>`])
   values: List<Text> = ["r=text", "p:a=date", "a=text", "k=time", "@k=text", "@a=text"]
   expect KindOptions.parse(values, forced: []).unmatched(counts)
     == ["p:a=date", "k=time", "@a=text"]
@@ -41,7 +40,7 @@ test "a name matches a field in any block, even the root or one that's always em
 
 // The kinds that would take a sample with this value.
 fn fitting_kinds(value: Str) -> List<Kind> {
-  counts = counts_of("<r><a>{value}</a><b>other</b></r>")
+  counts = counts_of(["<r><a>{value}</a><b>other</b></r>"])
   Kind.all.filter(
     kind => kind != :empty
       and KindOptions { by_name: Map.of_pairs([("a", kind)]) }.misfits(counts).is_empty()
@@ -60,7 +59,7 @@ test fitting_kinds {
 }
 
 test "each block's misfits are found, in order" {
-  counts = counts_of("<r><b><a>x</a></b><a>x</a><a>1</a><a>1.5</a></r>")
+  counts = counts_of(["<r><b><a>x</a></b><a>x</a><a>1</a><a>1.5</a></r>"])
   place = document_place.child("r")
   expect KindOptions.parse(["a=integer"], forced: []).misfits(counts) == [
     Misfit { place, name: "a", found: :decimal, given: :integer },

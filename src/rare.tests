@@ -1,16 +1,14 @@
 import random
 import ./codes { CodeOptions }
-import ./elements { Document }
+import ./helpers { pile_of, survey_of, with_values }
 import ./kinds { Kind }
-import ./survey { Survey }
 
 fn found_in(
   samples: [Text],
   limit: Percent = 5,
   options: CodeOptions = CodeOptions {},
 ) -> List<Rarity> {
-  var survey = Survey(options)
-  for xml in samples { survey.add("sample", Document.parse(xml)) }
+  survey = survey_of(samples, options)
   rarities(survey.learn().schema, survey, limit)
 }
 
@@ -386,8 +384,7 @@ test "one odd file is blamed for just its steps back, whatever the usual files' 
 
 // Each pair is a number of files, and the children that each of them has.
 fn found_among(groups: [(Size, Text)]) -> List<(Problem, List<Size>, Int)> {
-  found_in(groups.flat_map(((count, letters)) => List.filled(count, children(letters))))
-    .map(rarity => (rarity.shape, rarity.files, rarity.out_of))
+  found_in(pile_of(groups, children)).map(rarity => (rarity.shape, rarity.files, rarity.out_of))
 }
 
 test "one file that's out of order doesn't hide another" {
@@ -453,7 +450,7 @@ test "an order that meets the rule is listed with its files, whatever else is in
 
 // Each row has a file's values, between commas. The field always gets a list.
 fn rare_codes_in(rows: [Text], limit: Percent) -> List<(Text, List<Size>)> {
-  samples = rows.map(row => "<r><a>{row.replace(",", "</a><a>")}</a></r>")
+  samples = rows.map(row => with_values(row))
   found_in(samples, limit, CodeOptions { forced: Set.of(["a"]) })
     .filter_map(rarity => if rarity.shape is :unlisted(_, code) {
       (code, rarity.files)

@@ -1,6 +1,7 @@
 import random
 import ./check { Checker }
 import ./elements { Document }
+import ./helpers { pick }
 
 test "a schema that was edited by hand is read" {
   file = read_schema(
@@ -148,8 +149,6 @@ fn obeys(blocks: Blocks, heading: Str, items: [Item]) -> Bool {
 }
 
 fn heading_below(heading: Str, name: Str) -> Text { "{heading.cut('/').1 else ""}/{name}" }
-
-fn pick(edit rng: random.Rng, choices: [Str]) -> Text { choices[rng.below(choices.size)] }
 
 const tags = ["a", "p:a", `{}c`, "any", "document", "namespace"]
 const tags_and_attributes = ["a", "b", "p:a", `{}c`, "any", "document", "namespace", "@a", "@p:a"]

@@ -1,12 +1,7 @@
 import random
 import ./check { Checker }
 import ./codes { MaxCodes }
-
-fn survey_of(samples: [Text], options: CodeOptions) -> Survey {
-  var survey = Survey(options)
-  for xml in samples { survey.add("sample", Document.parse(xml)) }
-  survey
-}
+import ./helpers { pick, pile_of, survey_of, with_values }
 
 fn text_from(samples: [Text], options: CodeOptions = CodeOptions {}) -> Text {
   survey_of(samples, options).learn().text
@@ -44,8 +39,6 @@ const attributes = [
   ` xmlns=""`,
   ` xmlns:q="urn:p#"`,
 ]
-
-fn pick(edit rng: random.Rng, choices: [Str]) -> Text { choices[rng.below(choices.size)] }
 
 fn random_element(edit rng: random.Rng, tag: Str, depth: Int) -> Text {
   var xml = "<{tag}{pick(edit rng, attributes)}"
@@ -108,11 +101,7 @@ test "wherever a sample has a character, the text is safe to show and the sample
 
 // Each pair is a number of files, and the values that each of them has, between commas.
 fn codes_from(groups: [(Size, Text)], max_codes: MaxCodes = 20) -> List<Text> {
-  samples = groups.flat_map(
-    ((count, row)) => List.filled(count, "<r><a>{row.replace(",", "</a><a>")}</a></r>")
-  )
-
-  saved = read_schema(text_from(samples, CodeOptions { max_codes }))
+  saved = read_schema(text_from(pile_of(groups, with_values), CodeOptions { max_codes }))
   saved.schema.rules[document_place.child("r")].slots["a"].codes.keys()
 }
 
@@ -195,7 +184,7 @@ test "a field gets just the list that the rules give, in whatever order it's rea
 // The words of each line, so that the columns' widths don't count.
 fn rows_of(text: Str) -> List<Text> { text.lines().map(line => line.words().list().join(" ")) }
 
-// The schema that the ticket asks for. The lines of `name` are as in `unlisted`, which has no
+// The schema that `--kind` should give. The lines of `name` are as in `unlisted`, which has no
 // lists, but with `kind`. All other lines are as in `usual`.
 fn expected_rows(usual: Str, unlisted: Str, name: Str, kind: Kind) -> List<Text> {
   var rows = rows_of(usual)
@@ -229,7 +218,7 @@ test "a given kind changes just its own lines, and every sample still passes" (s
   name = pick(edit rng, ["a", "b", "any", "document", "é.1", "@k", "@lang"])
   kind = [Kind.text, :text, :decimal, :integer, :date][rng.below(5)]
   given = KindOptions { by_name: Map.of_pairs([(name, kind)]) }
-  survey = survey_of(samples, CodeOptions {})
+  survey = survey_of(samples)
   if not given.misfits(survey.counts).is_empty() { return }
 
   text = survey.learn(given).text
@@ -239,5 +228,5 @@ test "a given kind changes just its own lines, and every sample still passes" (s
   checker = Checker(read_schema(text).schema)
   for xml in drawn { expect checker.findings(Document.parse(xml)) == [] }
   rng.shuffle(edit samples)
-  expect survey_of(samples, CodeOptions {}).learn(given).text == text
+  expect survey_of(samples).learn(given).text == text
 }

@@ -1,12 +1,10 @@
-import ./counts { Counts }
-import ./elements { Document }
+import ./helpers { counts_of }
 import ./infer { infer }
 import ./reader { read_schema }
 
 fn written(samples: [Str], namespaces: Namespaces = Namespaces {}) -> Text {
-  var counts = Counts()
-  for xml in samples { counts.add_all(Counts.of(Document.parse(xml).elements)) }
-  text = write(infer(counts), namespaces, (_, name) => if name == "z" { "a remark" } else { "" })
+  schema = infer(counts_of(samples))
+  text = write(schema, namespaces, (_, name) => if name == "z" { "a remark" } else { "" })
   text.trim_prefix(legend).trim()
 }
 

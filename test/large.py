@@ -26,6 +26,15 @@ def save(folder, documents):
         Path(f"{folder}/{number:04}.xml").write_text(document)
 
 
+def numbered(template, numbers):
+    """A copy of the template for each number, which takes the place of its #."""
+    return [template.replace("#", str(number)) for number in numbers]
+
+
+def in_root(template, numbers):
+    return f"<r>{''.join(numbered(template, numbers))}</r>"
+
+
 def order(rng, number):
     def sometimes(xml):
         return xml if rng.random() < 0.4 else ""
@@ -91,16 +100,14 @@ def test_many_optional_children():
 
 def test_time_grows_with_the_input():
     """Eight times the input may take twice as long as that, but not the 64 times of a square."""
-
-    def each(template, size):
-        return [template.replace("#", str(number)) for number in range(size)]
-
     piles = {
-        "names": lambda size: [f"<r>{''.join(each('<k#/>', size))}</r>"],
-        "children": lambda size: [f"<r>{''.join(each('<i><k#/></i>', size))}</r>"],
-        "attributes": lambda size: ["<r>" + "".join(each("<i k#=''/>", size)) + "</r>"],
-        "nesting": lambda size: ["".join(each("<k#>", size) + each("</k#>", size)[::-1])],
-        "files": lambda size: each("<r><a#/><b#/><c#/></r>", size // 3),
+        "names": lambda size: [in_root("<k#/>", range(size))],
+        "children": lambda size: [in_root("<i><k#/></i>", range(size))],
+        "attributes": lambda size: [in_root("<i k#=''/>", range(size))],
+        "nesting": lambda size: [
+            "".join(numbered("<k#>", range(size)) + numbered("</k#>", range(size)[::-1]))
+        ],
+        "files": lambda size: numbered("<r><a#/><b#/><c#/></r>", range(size // 3)),
     }
     for name, documents in piles.items():
         times = []
@@ -114,16 +121,13 @@ def test_time_grows_with_the_input():
 def test_many_rare_orders():
     """Neither the pairs of a wide element nor a child that's in every lineup may cost a square."""
 
-    def each(template, numbers):
-        return f"<r>{''.join(template.replace('#', str(number)) for number in numbers)}</r>"
-
     def piles(size):
         up, down = range(size), range(size)[::-1]
-        usual, swapped = each("<i><a/><k#/></i>", up), each("<i><k#/><a/></i>", up)
+        usual, swapped = in_root("<i><a/><k#/></i>", up), in_root("<i><k#/><a/></i>", up)
         return {
-            "reversed": [each("<k#/>", up), each("<k#/>", up), each("<k#/>", down)],
+            "reversed": [in_root("<k#/>", up), in_root("<k#/>", up), in_root("<k#/>", down)],
             "swapped": [usual, usual, swapped],
-            "distant": [usual, each("<i><k#/><x/><a/></i>", up), swapped],
+            "distant": [usual, in_root("<i><k#/><x/><a/></i>", up), swapped],
         }
 
     for name in piles(0):
