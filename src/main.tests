@@ -46,6 +46,44 @@ pub fn last_block() -> Text {
   schema.trim().split_text("\n\n").last() else panic("a split has at least one part")
 }
 
+test "a schema has its namespaces, marks, kinds, groups and examples" with scenarios {
+  on_empty_disk(() => {
+    write_file(
+      "a.xml",
+      `<o xmlns="urn:o" xmlns:p="urn:p" rush="true"><day>2026-12-31</day>`
+        + `<k>1</k><v>1.5</v><k>1</k><v>1.5</v>`
+        + `<p:at>09:30</p:at><sent xmlns="">2026-12-31T09:30Z</sent></o>`,
+    )
+    write_file(
+      "b.xml",
+      `<z:o xmlns:z="urn:o"><z:day>2026-12-31</z:day><z:k>1</z:k><z:v>1.5</z:v></z:o>`,
+    )
+    expect run_command("learn a.xml b.xml -o schema").exit_code == 0
+    expect read_file("schema") == """
+      # Learned from 2 files.
+      # A block lists an element's attributes (@) and its children, in order, with their kinds of value.
+      # a/b is an element b inside an a.   ? optional   + one or more   * any number
+
+      namespace "urn:o"
+      namespace p "urn:p"
+
+      document
+        o
+
+      /o
+        @rush?       boolean   # in 1 of 2, e.g. "true"
+        day          date      # e.g. "2026-12-31"
+        any order \{
+          k+         integer   # e.g. "1"
+          v+         decimal   # e.g. "1.5"
+        }
+        p:at?        time      # in 1 of 2, e.g. "09:30"
+        \{}sent?      datetime  # in 1 of 2, e.g. "2026-12-31T09:30Z"
+
+      """
+  })
+}
+
 test "the samples pass their own schema" with scenarios {
   with_samples(() => {
     expect run_command("learn in -o schema").exit_code == 0
@@ -99,6 +137,58 @@ test "rare shapes are listed with their files, and still pass" with scenarios {
   })
 }
 
+test "a shape is rare among the files that could have had it" with scenarios {
+  on_empty_disk(() => {
+    for n in 0..7 { write_file("s/0{n}.xml", "<o id='{n}'><q>{n}</q></o>") }
+    write_file("s/07.xml", `<o id="7"><q>1</q><q>2</q></o>`)
+    write_file("s/08.xml", `<o id="8"><q/></o>`)
+    write_file("s/more/09.XML", "<o><q>9</q></o>")
+    write_file("s/10.xml", "<memo/>")
+    write_file("s/notes.txt", "hi")
+    stdout = """
+      Learned from 11 of 11 files.
+      The schema allows these rare shapes, but they may be mistakes:
+
+      document: memo appears (1 of 11 files)
+        s/10.xml
+
+      /o: @id is missing (1 of 10 files)
+        s/more/09.XML
+
+      /o: q is repeated (1 of 10 files)
+        s/07.xml
+
+      /o: q is empty (1 of 10 files)
+        s/08.xml
+
+      """
+
+    expect run_command("learn s -o schema --rare 10") == CommandResult { stdout }
+  })
+}
+
+test "an order is listed though files with a rare child keep it from the rule" with scenarios {
+  on_empty_disk(() => {
+    for n in 0..37 { write_file("s/{n.zero_pad(2)}.xml", "<r><a/><b/></r>") }
+    for n in [37, 38] { write_file("s/{n}.xml", "<r><b/><x/><a/></r>") }
+    write_file("s/39.xml", "<r><b/><a/></r>")
+    stdout = """
+      Learned from 40 of 40 files.
+      The schema allows these rare shapes, but they may be mistakes:
+
+      /r: b comes before a (1 of 40 files)
+        s/39.xml
+
+      /r: x appears (2 of 40 files)
+        s/37.xml
+        s/38.xml
+
+      """
+
+    expect run_command("learn s -o schema") == CommandResult { stdout }
+  })
+}
+
 test "check says where and how each file breaks the schema" with scenarios {
   on_empty_disk(() => {
     write_file("schema", order_schema)
@@ -121,6 +211,49 @@ test "check says where and how each file breaks the schema" with scenarios {
       new/3.xml: /: order is missing
       new/4\u{fffd}.xml: isn't XML: unclosed token: line 1, column 0
       1 of 5 files passed.
+
+      """
+
+    expect run_command("check schema new") == CommandResult { exit_code: 1, stdout }
+  })
+}
+
+test "check holds files to a schema that was written by hand" with scenarios {
+  on_empty_disk(() => {
+    schema = """
+      document
+        o
+      /o
+        @id  integer
+        head
+        any order \{
+          line+
+          note?  text
+        }
+      o/line
+        qty  decimal
+
+      """
+
+    write_file("schema", schema)
+    write_file(
+      "new/a.xml",
+      `<o id="1"><head/><line><qty>1</qty></line><note>7</note><line><qty>1.5</qty></line></o>`,
+    )
+    write_file("new/b.xml", "<o><line><qty>1</qty></line><head/></o>")
+    write_file(
+      "new/c.xml",
+      `<o id="3"><head/><line><qty>1</qty><qty>2</qty></line><line><x><y/></x></line></o>`,
+    )
+    write_file("new/d.xml", `<o id="4"><head/>`)
+    stdout = """
+      new/b.xml: /o: line comes before head
+      new/b.xml: /o: @id is missing
+      new/c.xml: /o/line: qty is repeated
+      new/c.xml: /o/line[2]: x isn't expected
+      new/c.xml: /o/line[2]: qty is missing
+      new/d.xml: isn't XML: no element found: line 1, column 17
+      1 of 4 files passed.
 
       """
 

@@ -148,10 +148,11 @@ test "a sample is never overwritten" with scenarios {
 }
 
 test "`learn -o *.ubl` doesn't overwrite the first sample" with scenarios {
-  with_samples(() => {
+  on_empty_disk(() => {
     write_file("1.ubl", first_order)
     write_file("2.ubl", second_order)
-    expect run_command("learn -o 1.ubl 2.ubl").exit_code == 2
+    expect run_command("learn -o 1.ubl 2.ubl")
+      == refusal("the schema can't be saved over a sample, or as a .xml file")
     expect read_file("1.ubl") == first_order
   })
 }

@@ -103,6 +103,29 @@ test "under --kind, a field keeps `empty` and its other rare shapes" with scenar
   })
 }
 
+test "an empty value fits any --kind, and text doesn't fit a decimal" with scenarios {
+  on_empty_disk(() => {
+    write_file("s/a.xml", "<o><zip>53111</zip><fee>n/a</fee></o>")
+    write_file("s/b.xml", "<o><zip/><fee>5</fee></o>")
+    expect run_command("learn s -o schema --kind zip=text").exit_code == 0
+    expect last_block() == """
+      /o
+        zip  empty | text    # e.g. "53111"
+        fee  integer | text  # e.g. "5", "n/a"
+      """
+
+    stderr = """
+      /o: --kind fee=decimal doesn't take text, e.g. "n/a"
+        s/a.xml
+      xmlschema: those samples would fail the schema, so it wasn't saved
+
+      """
+
+    expect run_command("learn s -o schema --kind fee=decimal")
+      == CommandResult { exit_code: 2, stderr }
+  })
+}
+
 test "a --kind that's at fault is named, and nothing is saved" with scenarios {
   (options, message) = each(
     ("@postcode=text", "matches no field: @postcode=text"),

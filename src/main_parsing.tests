@@ -49,6 +49,18 @@ test "known entities are read, and comments and CDATA use none" with scenarios {
   })
 }
 
+test "a default that's declared after a parameter entity is used is ignored" with scenarios {
+  on_empty_disk(() => {
+    write_file(
+      "a.xml",
+      `<!DOCTYPE o [<!ATTLIST o b CDATA "1"><!ENTITY % e SYSTEM "e.ent">%e;`
+        + `<!ATTLIST o c CDATA "2">]><o/>`,
+    )
+    expect run_command("learn a.xml -o schema").exit_code == 0
+    expect last_block() == "/o\n  @b  integer  # e.g. \"1\""
+  })
+}
+
 test "a byte order mark wins over the declared encoding" with scenarios {
   on_empty_disk(() => {
     write_file("schema", "document\n  a  \"é\"\n")
