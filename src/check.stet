@@ -1,15 +1,10 @@
 // Finds where a document breaks a schema.
 import ./elements { Document, Element, Field, Place }
-import ./facts { Fact, is_ordered_pair }
+import ./facts { Shape, is_ordered_pair }
 import ./schema { Rule, Schema, Slot }
 
-pub type Problem =
-  | forbidden(Fact)
-  | missing(name: Text)
-  | unlisted(name: Text, value: Text)  // A wrong value, on a line that has codes.
-
 // `element` is an index into the document's elements.
-pub data Finding { element: Size, problem: Problem }
+pub data Finding { element: Size, problem: Shape }
 
 // A schema, and the names that each of its rules requires. With those at hand, an element's check
 // doesn't have to go through all of a rule's optional fields.
@@ -56,11 +51,11 @@ spec fn starts_well(rule: Rule, fields: [Field]) -> Bool {
     and every i in 1..fields.size { not is_backward(rule, fields[i - 1].name, fields[i].name) }
 }
 
-fn breaches(rule: Rule, required: [Text], fields: [Field]) -> List<Problem> {
+fn breaches(rule: Rule, required: [Text], fields: [Field]) -> List<Shape> {
   proved require are_required(required, rule)
   claim result.is_empty() == rule.allows(fields)
 
-  var found = Set<Problem>(), names = Set<Text>()
+  var found = Set<Shape>(), names = Set<Text>()
   for at, field in fields {
     invariant every name: Text {
       names.has(name) == fields[..at].any(done => done.name == name)
@@ -72,25 +67,25 @@ fn breaches(rule: Rule, required: [Text], fields: [Field]) -> List<Problem> {
 
     // Nothing else is held against a field that has no slot, so that it's reported once.
     slot = rule.slots.get(field.name) else {
-      found.add(:forbidden(:has(field.name)))
+      found.add(:shows(:has(field.name)))
       continue
     }
 
-    if not (is_first or slot.may_repeat) { found.add(:forbidden(:repeats(field.name))) }
+    if not (is_first or slot.may_repeat) { found.add(:shows(:repeats(field.name))) }
     if not slot.admits(field) { found.add(wrong_value(slot, field)) }
     if at > 0 and is_backward(rule, fields[at - 1].name, field.name) {
-      found.add(:forbidden(:precedes(fields[at - 1].name, field.name)))
+      found.add(:shows(:precedes(fields[at - 1].name, field.name)))
     }
   }
 
   missing = required.filter(name => not names.has(name))
-  found.keys() + missing.map(name => Problem.missing(name))
+  found.keys() + missing.map(name => Shape.missing(name))
 }
 
 // A line with codes has a problem for each different wrong value, and others for each wrong kind.
-fn wrong_value(slot: Slot, field: Field) -> Problem {
-  if slot.codes.is_empty() { return :forbidden(:holds(field.name, field.kind)) }
-  :unlisted(field.name, field.value)
+fn wrong_value(slot: Slot, field: Field) -> Shape {
+  if slot.codes.is_empty() { return :shows(:holds(field.name, field.kind)) }
+  :has_value(field.name, field.value)
 }
 
 fn is_backward(rule: Rule, first: Str, second: Str) -> Bool {
@@ -100,7 +95,7 @@ fn is_backward(rule: Rule, first: Str, second: Str) -> Bool {
     and earlier.step > later.step
 }
 
-fn Checker.problems_of(self, element: Element) -> List<Problem> {
+fn Checker.problems_of(self, element: Element) -> List<Shape> {
   claim result.is_empty() == @schema.allows(element)
 
   rule = @schema.rules.get(element.place) else return breaches(Rule {}, [], element.fields)
@@ -125,7 +120,7 @@ pub fn Checker.findings(self, document: Document) -> List<Finding> {
     problems = @problems_of(element)
     found.append(problems.map(problem => Finding { element: index, problem }))
     for problem in problems {
-      if problem is :forbidden(:has(name)) { unexpected.add((index, name)) }
+      if problem is :shows(:has(name)) { unexpected.add((index, name)) }
     }
   }
 

@@ -9,6 +9,10 @@ pub type Fact =
   | holds(name: Text, kind: Kind)
   | precedes(first: Text, second: Text)  // The second child comes directly after the first.
 
+// What a report can say about an element. `check` reports the shapes that a schema forbids, and
+// `learn` those that are rare. `has_value` is only said of a field whose line has codes.
+pub type Shape = shows(Fact) | missing(name: Text) | has_value(name: Text, value: Text)
+
 // Whether it says anything about order that these two fields are next to each other.
 pub fn is_ordered_pair(first: Str, second: Str) -> Bool {
   first != second and not is_attribute(first) and not is_attribute(second)

@@ -1,7 +1,7 @@
 // Turns counts into a schema.
 import ./counts { Counts, Tally, equal_tallies_sort_alike, order_leaves_no_trace, tally_means }
 import ./elements { Element, Field, Place }
-import ./facts { Fact, ever, invariably, is_ordered_pair, shows }
+import ./facts { Fact, ever, invariably, shows }
 import ./kinds { Kind }
 import ./order { Link, Member }
 import ./schema { Rule, Schema, Slot }

@@ -24,7 +24,7 @@ test "the same name under another parent has its own rule" {
   schema = learned(["<r><a><n><x/></n></a><b><n/></b></r>"])
   swapped = Document.parse("<r><a><n/></a><b><n><x/></n></b></r>")
   expect Checker(schema).findings(swapped).map(finding => finding.problem)
-    == [:missing("x"), :forbidden(:has("x"))]
+    == [:missing("x"), :shows(:has("x"))]
 }
 
 test "children that were never seen together are listed by name, whichever came first" {

@@ -2,8 +2,9 @@
 import ./check { Finding }
 import ./elements { Document, Place }
 import ./examples { excerpt }
+import ./facts { Shape }
 import ./kind_options { Misfit }
-import ./kinds { kind_of }
+import ./kinds { Kind, kind_of }
 import ./names { Namespaces, bare_name }
 import ./rare { Percent, Rarity, is_rare, rarities }
 import ./schema { Schema, Slot }
@@ -16,6 +17,25 @@ pub fn share_of_files(part: Int, whole: Int) -> Text {
   "{part.with_commas()} of {whole.with_commas()} {if whole == 1 { "file" } else { "files" }}"
 }
 
+// The two commands word a shape alike, except for what they say of a field that's there, and of a
+// kind or a value that it has.
+fn describe_shape(
+  shape: Shape,
+  names: Namespaces,
+  is_there: Str,
+  describe_kind: fn(Str, Kind) -> Text,
+  describe_value: fn(Str, Str) -> Text,
+) -> Text {
+  match shape {
+    :missing(name) => "{names.spell(name)} is missing"
+    :shows(:has(name)) => "{names.spell(name)} {is_there}"
+    :shows(:repeats(name)) => "{names.spell(name)} is repeated"
+    :shows(:precedes(first, second)) => "{names.spell(first)} comes before {names.spell(second)}"
+    :shows(:holds(name, kind)) => "{names.spell(name)} is {describe_kind(name, kind)}"
+    :has_value(name, value) => "{names.spell(name)} is {describe_value(name, value)}"
+  }
+}
+
 pub fn describe_finding(
   finding: Finding,
   document: Document,
@@ -23,20 +43,17 @@ pub fn describe_finding(
   names: Namespaces,
 ) -> Text {
   element = document.elements[finding.element]
-  what = match finding.problem {
-    :missing(name) => "{names.spell(name)} is missing"
-    :forbidden(:has(name)) => "{names.spell(name)} isn't expected"
-    :forbidden(:repeats(name)) => "{names.spell(name)} is repeated"
-    :forbidden(:precedes(first, second)) =>
-      "{names.spell(first)} comes before {names.spell(second)}"
-    :forbidden(:holds(name, kind)) => {
+  what = describe_shape(
+    finding.problem,
+    names,
+    is_there: "isn't expected",
+    describe_kind: (name, kind) => {
       culprit = element.fields.first_where(field => field.name == name and field.kind == kind)
         else panic("a forbidden fact is one that the element shows")
-      "{names.spell(name)} is {mismatch(culprit.value, schema.rules[element.place].slots[name])}"
-    }
-    :unlisted(name, value) =>
-      "{names.spell(name)} is {mismatch(value, schema.rules[element.place].slots[name])}"
-  }
+      mismatch(culprit.value, schema.rules[element.place].slots[name])
+    },
+    describe_value: (name, value) => mismatch(value, schema.rules[element.place].slots[name]),
+  )
 
   "{document.path(finding.element, name => names.spell(name))}: {what}"
 }
@@ -94,19 +111,16 @@ pub fn rare_report(survey: Survey, learned: Learned, limit: Percent) -> List<Tex
 }
 
 fn describe_rarity(rarity: Rarity, survey: Survey, names: Namespaces) -> Text {
-  what = match rarity.shape {
-    :missing(name) => "{names.spell(name)} is missing"
-    :forbidden(:has(name)) => "{names.spell(name)} appears"
-    :forbidden(:repeats(name)) => "{names.spell(name)} is repeated"
-    :forbidden(:precedes(first, second)) =>
-      "{names.spell(first)} comes before {names.spell(second)}"
-    :forbidden(:holds(name, :empty)) => "{names.spell(name)} is empty"
-    :forbidden(:holds(name, kind)) => {
-      values = survey.examples.quoted(rarity.place, name, [kind])
-      "{names.spell(name)} is {kind.name}, e.g. {values.join(", ")}"
-    }
-    :unlisted(name, code) => "{names.spell(name)} is {quote_whole(code)}"
-  }
+  what = describe_shape(
+    rarity.shape,
+    names,
+    is_there: "appears",
+    describe_kind: (name, kind) => {
+      if kind == :empty { return "empty" }
+      "{kind.name}, e.g. {survey.examples.quoted(rarity.place, name, [kind]).join(", ")}"
+    },
+    describe_value: (_, code) => quote_whole(code),
+  )
 
   "{heading(rarity.place, names)}: {what}"
 }

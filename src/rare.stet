@@ -2,10 +2,9 @@
 //
 // It counts files and not elements. A discount on one item in a hundred is no mistake if most files
 // have one, and listing those files would help nobody.
-import ./check { Problem }
 import ./codes { FilesByCode, count_with_any, is_code, is_complete }
 import ./elements { Document, Element, Place, document_place, is_attribute }
-import ./facts { Fact }
+import ./facts { Fact, Shape }
 import ./kinds { Kind, accepts, kind_of }
 import ./lineups { Orders, count_with_order }
 import ./order { Link, Member, arrange, cycles_in_order }
@@ -22,30 +21,29 @@ pub fn is_rare(count: Int, out_of: Int, limit: Percent) -> Bool {
   count > 0 and count * 100 <= out_of * limit
 }
 
-// `shape` is what `check` would say of these files if the schema hadn't learned from them, and
 // `out_of` is how many files could have had it.
-pub data Rarity { place: Place, shape: Problem, files: List<Size>, out_of: Int }
+pub data Rarity { place: Place, shape: Shape, files: List<Size>, out_of: Int }
 
-spec fn files_having(samples: [Document], place: Place, shape: Problem) -> [Int] {
+spec fn files_having(samples: [Document], place: Place, shape: Shape) -> [Int] {
   match shape {
     :missing(name) => files_lacking(samples, place, name)
-    :forbidden(fact) => files_showing(samples, place, fact)
-    :unlisted(name, code) => files_with_code(samples, place, name, code)
+    :shows(fact) => files_showing(samples, place, fact)
+    :has_value(name, code) => files_with_code(samples, place, name, code)
   }
 }
 
 // How many files could have had a shape.
-spec fn chances(samples: [Document], place: Place, shape: Problem) -> Int {
+spec fn chances(samples: [Document], place: Place, shape: Shape) -> Int {
   match shape {
-    :missing(_) | :forbidden(:has(_)) => files_at(samples, place).size
-    :forbidden(:repeats(name)) | :forbidden(:holds(name, _)) | :unlisted(name, _) =>
+    :missing(_) | :shows(:has(_)) => files_at(samples, place).size
+    :shows(:repeats(name)) | :shows(:holds(name, _)) | :has_value(name, _) =>
       files_showing(samples, place, :has(name)).size
-    :forbidden(:precedes(first, second)) => files_showing(samples, place, :has(first))
+    :shows(:precedes(first, second)) => files_showing(samples, place, :has(first))
       .count(file => files_showing(samples, place, :has(second)).has(file))
   }
 }
 
-spec fn is_rare_in(samples: [Document], place: Place, shape: Problem, limit: Int) -> Bool {
+spec fn is_rare_in(samples: [Document], place: Place, shape: Shape, limit: Int) -> Bool {
   0 < files_having(samples, place, shape).size * 100 <= chances(samples, place, shape) * limit
 }
 
@@ -74,10 +72,10 @@ spec fn Rarity.is_true_of(self, samples: [Document], limit: Int) -> Bool {
   @files == files_having(samples, @place, @shape)
     and @out_of == chances(samples, @place, @shape)
     and is_rare_in(samples, @place, @shape, limit)
-    and if @shape is :unlisted(name, code) { is_rare_code(samples, @place, name, code, limit) }
+    and if @shape is :has_value(name, code) { is_rare_code(samples, @place, name, code, limit) }
 }
 
-spec fn lists(found: [Rarity], place: Place, shape: Problem) -> Bool {
+spec fn lists(found: [Rarity], place: Place, shape: Shape) -> Bool {
   any rarity in found { rarity.place == place and rarity.shape == shape }
 }
 
@@ -86,17 +84,17 @@ spec fn lists(found: [Rarity], place: Place, shape: Problem) -> Bool {
 spec fn covers(found: [Rarity], samples: [Document], place: Place, name: Text, limit: Int) -> Bool {
   has_kinds = every kind: Kind {
     not occurs(samples, place, name, kind)
-      or lists(found, place, :forbidden(:holds(name, kind)))
+      or lists(found, place, :shows(:holds(name, kind)))
       or any usual: Kind {
         occurs(samples, place, name, usual)
           and accepts(usual, kind)
-          and not is_rare_in(samples, place, :forbidden(:holds(name, usual)), limit)
+          and not is_rare_in(samples, place, :shows(:holds(name, usual)), limit)
       }
   }
 
   has_kinds
-    and lists_if_rare(found, samples, place, :forbidden(:has(name)), limit)
-    and lists_if_rare(found, samples, place, :forbidden(:repeats(name)), limit)
+    and lists_if_rare(found, samples, place, :shows(:has(name)), limit)
+    and lists_if_rare(found, samples, place, :shows(:repeats(name)), limit)
     and (place == document_place or lists_if_rare(found, samples, place, :missing(name), limit))
 }
 
@@ -114,14 +112,14 @@ spec fn covers_codes(
 ) -> Bool {
   every code: Text {
     if is_rare_code(samples, place, name, code, limit) {
-      lists(found, place, :unlisted(name, code)) or lists_kind_of(found, place, name, code)
+      lists(found, place, :has_value(name, code)) or lists_kind_of(found, place, name, code)
     }
   }
 }
 
 spec fn lists_kind_of(found: [Rarity], place: Place, name: Text, code: Text) -> Bool {
   any kind: Kind {
-    is_kind_of(code, kind) and lists(found, place, :forbidden(:holds(name, kind)))
+    is_kind_of(code, kind) and lists(found, place, :shows(:holds(name, kind)))
   }
 }
 
@@ -153,7 +151,7 @@ spec fn is_rare_order(
   limit: Int,
 ) -> Bool {
   opaque
-  both = chances(samples, place, :forbidden(:precedes(first, second)))
+  both = chances(samples, place, :shows(:precedes(first, second)))
   not files_showing(samples, place, :precedes(first, second)).is_empty()
     and count_with_order(samples, place, second, first) * 2 > both
     and count_with_order(samples, place, first, second) * 100 <= both * limit
@@ -177,14 +175,14 @@ spec fn covers_orders(
   opaque
   every first: Text, second: Text {
     if share_a_step(rule, first, second) and is_rare_order(samples, place, first, second, limit) {
-      lists(found, place, :forbidden(:precedes(first, second)))
+      lists(found, place, :shows(:precedes(first, second)))
     }
   }
 }
 
 // What's covered stays so, as the list grows or is sorted.
 proof fn stays_covered(was: [Rarity], now: [Rarity], samples: [Document], limit: Int) {
-  require every place: Place, shape: Problem {
+  require every place: Place, shape: Shape {
     if lists(was, place, shape) { lists(now, place, shape) }
   }
 
@@ -205,7 +203,7 @@ spec fn lists_if_rare(
   found: [Rarity],
   samples: [Document],
   place: Place,
-  shape: Problem,
+  shape: Shape,
   limit: Int,
 ) -> Bool {
   lists(found, place, shape) or not is_rare_in(samples, place, shape, limit)
@@ -286,7 +284,7 @@ pub proof fn no_order_is_missed(
 
   require is_rare_order(survey.samples, place, first, second, limit)
   claim if rarities(schema, survey, limit) returns found {
-    lists(found, place, :forbidden(:precedes(first, second)))
+    lists(found, place, :shows(:precedes(first, second)))
   }
 
   prove every sample in survey.samples {
@@ -382,7 +380,7 @@ fn rare_shapes_of(
   having = seen.showing(:has(name))
   out_of = seen.files.size
   if is_rare(having.size, out_of, limit) {
-    found.push(Rarity { place, shape: :forbidden(:has(name)), files: having, out_of })
+    found.push(Rarity { place, shape: :shows(:has(name)), files: having, out_of })
   }
 
   proof sightings.lacking_means(seen, samples, place, name)
@@ -399,24 +397,24 @@ fn rare_shapes_of(
   odd_kinds = kinds.filter(kind => not usual_kinds.any(usual => accepts(usual, kind)))
   candidates = [Fact.repeats(name)] + odd_kinds.map(kind => Fact.holds(name, kind))
   for at, fact in candidates {
-    invariant lists_if_rare(found, samples, place, :forbidden(:has(name)), limit)
+    invariant lists_if_rare(found, samples, place, :shows(:has(name)), limit)
     invariant place == document_place or lists_if_rare(found, samples, place, :missing(name), limit)
     invariant every done in candidates[..at] {
-      lists_if_rare(found, samples, place, :forbidden(done), limit)
+      lists_if_rare(found, samples, place, :shows(done), limit)
     }
 
     files = seen.showing(fact)
     if is_rare(files.size, having.size, limit) {
-      found.push(Rarity { place, shape: :forbidden(fact), files, out_of: having.size })
+      found.push(Rarity { place, shape: :shows(fact), files, out_of: having.size })
     }
   }
 
   prove candidates[0] == :repeats(name)
   prove every kind in kinds {
-    usual_kinds.has(kind) == not is_rare_in(samples, place, :forbidden(:holds(name, kind)), limit)
+    usual_kinds.has(kind) == not is_rare_in(samples, place, :shows(:holds(name, kind)), limit)
   }
 
-  prove every kind in odd_kinds { lists(found, place, :forbidden(:holds(name, kind))) }
+  prove every kind in odd_kinds { lists(found, place, :shows(:holds(name, kind))) }
   found
 }
 
@@ -431,7 +429,7 @@ fn rare_codes(
   claim every rarity in result { rarity.is_true_of(survey.samples, limit) }
   claim every code: Text {
     if is_rare_code(survey.samples, place, name, code, limit) {
-      lists(result, place, :unlisted(name, code)) != lists_kind_of(others, place, name, code)
+      lists(result, place, :has_value(name, code)) != lists_kind_of(others, place, name, code)
     }
   }
 
@@ -445,13 +443,13 @@ fn rare_codes(
   for at, next in tail {
     invariant every rarity in found { rarity.is_true_of(survey.samples, limit) }
     invariant every code: Text {
-      lists(found, place, :unlisted(name, code))
+      lists(found, place, :has_value(name, code))
         == (tail[..at].has(code) and not lists_kind_of(others, place, name, code))
     }
 
     if has_kind_of(others, place, name, next) { continue }
     proof in_own_tail(survey.samples, place, name, next)
-    found.push(Rarity { place, shape: :unlisted(name, next), files: by_code[next], out_of })
+    found.push(Rarity { place, shape: :has_value(name, next), files: by_code[next], out_of })
   }
 
   found
@@ -461,7 +459,7 @@ fn has_kind_of(found: [Rarity], place: Place, name: Text, code: Text) -> Bool {
   claim result == lists_kind_of(found, place, name, code)
 
   kind = kind_of(code)
-  found.any(rarity => rarity.place == place and rarity.shape == :forbidden(:holds(name, kind)))
+  found.any(rarity => rarity.place == place and rarity.shape == :shows(:holds(name, kind)))
 }
 
 // The rare codes, in order. A code is judged together with all that are in no more files, so that a
@@ -589,7 +587,7 @@ spec fn covers_links(
 ) -> Bool {
   every link in links {
     if is_rare_order(samples, place, link.first, link.second, limit) {
-      lists(found, place, :forbidden(:precedes(link.first, link.second)))
+      lists(found, place, :shows(:precedes(link.first, link.second)))
     }
   }
 }
@@ -660,7 +658,7 @@ fn rare_links(
     if is_rare(link.count, out_of, limit)
         and (odd.has(link) or goes_against_most(link, out_of, orders, limit)) {
       fact = Fact.precedes(link.first, link.second)
-      found.push(Rarity { place, shape: :forbidden(fact), files: seen.showing(fact), out_of })
+      found.push(Rarity { place, shape: :shows(fact), files: seen.showing(fact), out_of })
     }
   }
 

@@ -13,7 +13,7 @@ fn found_in(
 }
 
 // Returns the shapes that are held against the first of 20 files, when the others are `usual`.
-fn shapes(odd: Text, usual: Text) -> List<Problem> {
+fn shapes(odd: Text, usual: Text) -> List<Shape> {
   found = found_in([odd] + List.filled(19, usual))
   expect found.all(rarity => rarity.files == [0])
   found.map(rarity => rarity.shape)
@@ -21,18 +21,18 @@ fn shapes(odd: Text, usual: Text) -> List<Problem> {
 
 test shapes {
   "<r><a/></r>", "<r><a/></r>"                              => []
-  "<r><a/><x><y/></x></r>", "<r><a/></r>"                   => [:forbidden(:has("x"))]
+  "<r><a/><x><y/></x></r>", "<r><a/></r>"                   => [:shows(:has("x"))]
   "<r/>", `<r id="1"/>`                                     => [:missing("@id")]
   "<r><i><a/></i><i/></r>", "<r><i><a/></i><i><a/></i></r>" => [:missing("a")]
-  "<r><a/><a/></r>", "<r><a/></r>"                          => [:forbidden(:repeats("a"))]
-  "<r>n/a</r>", "<r>1</r>"                                  => [:forbidden(:holds("r", :text))]
-  "<r/>", "<r>hello</r>"                                    => [:forbidden(:holds("r", :empty))]
+  "<r><a/><a/></r>", "<r><a/></r>"                          => [:shows(:repeats("a"))]
+  "<r>n/a</r>", "<r>1</r>"                                  => [:shows(:holds("r", :text))]
+  "<r/>", "<r>hello</r>"                                    => [:shows(:holds("r", :empty))]
   "<r>1</r>", "<r>1.5</r>"                                  => []
-  "<other><a/></other>", "<r><a/></r>"                      => [:forbidden(:has("other"))]
+  "<other><a/></other>", "<r><a/></r>"                      => [:shows(:has("other"))]
 }
 
 test "a field with a list of codes still has its rare kinds" {
-  expect shapes("<r><a/></r>", "<r><a>EUR</a></r>") == [:forbidden(:holds("a", :empty))]
+  expect shapes("<r><a/></r>", "<r><a>EUR</a></r>") == [:shows(:holds("a", :empty))]
 }
 
 test is_rare {
@@ -63,11 +63,11 @@ fn files_with(pile: Pile, is_wanted: fn(Item) -> Bool) -> List<Size> {
 test "exactly the files that a plain search finds are listed" (pile: Pile) {
   with_item = files_with(pile, _ => true)
   with_a = files_with(pile, item => item.count > 0)
-  candidates: List<(Problem, List<Size>, Int)> = [
-    (:forbidden(:has("a")), with_a, with_item.size),
+  candidates: List<(Shape, List<Size>, Int)> = [
+    (:shows(:has("a")), with_a, with_item.size),
     (:missing("a"), files_with(pile, item => item.count == 0), with_item.size),
-    (:forbidden(:repeats("a")), files_with(pile, item => item.count > 1), with_a.size),
-    (:forbidden(:holds("a", :text)), files_with(pile, item => item.has_text), with_a.size),
+    (:shows(:repeats("a")), files_with(pile, item => item.count > 1), with_a.size),
+    (:shows(:holds("a", :text)), files_with(pile, item => item.has_text), with_a.size),
   ]
 
   expected = candidates.filter(((_, files, out_of)) => 0 < files.size * 5 <= out_of * 2)
@@ -82,7 +82,7 @@ fn children(letters: Str) -> Text {
   "<r>{letters.char_list().map(letter => "<{letter}/>").join("")}</r>"
 }
 
-fn before(first: Str, second: Str) -> Problem { :forbidden(:precedes(first, second)) }
+fn before(first: Str, second: Str) -> Shape { :shows(:precedes(first, second)) }
 
 test "a child that's out of place is blamed, and its new neighbors aren't" {
   expect shapes(children("zxyw"), children("zyxw")) == [before("x", "y")]
@@ -174,24 +174,24 @@ fn xml_of(file: [Parent]) -> Text {
   "<r>{xml}</r>"
 }
 
-fn Parent.has_shape(self, shape: Problem) -> Bool {
+fn Parent.has_shape(self, shape: Shape) -> Bool {
   indexes = List.filled_by(@names.size, at => at)
   match shape {
     :missing(name) => not @names.has(name)
-    :forbidden(:has(name)) => @names.has(name)
-    :forbidden(:repeats(name)) => @names.count(other => other == name) > 1
-    :forbidden(:holds(name, kind)) => indexes.any(at => @names[at] == name and @kinds[at] == kind)
-    :forbidden(:precedes(first, second)) => @names.join("").contains(first + second)
-    :unlisted(name, code) => indexes.any(at => @names[at] == name and value_of(@kinds[at]) == code)
+    :shows(:has(name)) => @names.has(name)
+    :shows(:repeats(name)) => @names.count(other => other == name) > 1
+    :shows(:holds(name, kind)) => indexes.any(at => @names[at] == name and @kinds[at] == kind)
+    :shows(:precedes(first, second)) => @names.join("").contains(first + second)
+    :has_value(name, code) => indexes.any(at => @names[at] == name and value_of(@kinds[at]) == code)
   }
 }
 
 // Searches every file for a shape, and for the chance to have had it, as NOTES.md describes them.
-fn search(files: [List<Parent>], tag: Str, shape: Problem) -> Rarity {
+fn search(files: [List<Parent>], tag: Str, shape: Shape) -> Rarity {
   needed: List<Text> = match shape {
-    :missing(_) | :forbidden(:has(_)) => []
-    :forbidden(:repeats(name)) | :forbidden(:holds(name, _)) | :unlisted(name, _) => [name]
-    :forbidden(:precedes(first, second)) => [first, second]
+    :missing(_) | :shows(:has(_)) => []
+    :shows(:repeats(name)) | :shows(:holds(name, _)) | :has_value(name, _) => [name]
+    :shows(:precedes(first, second)) => [first, second]
   }
 
   var found = Rarity { place: Place { parent: "r", name: tag }, shape, files: [], out_of: 0 }
@@ -209,15 +209,14 @@ fn Rarity.is_usual(self, limit: Int) -> Bool { @files.size * 100 > @out_of * lim
 
 // All the rare shapes but the orders.
 fn plain_rarities(files: [List<Parent>], tag: Str, limit: Int) -> List<Rarity> {
-  var candidates = List<Problem>()
+  var candidates = List<Shape>()
   for name in field_names {
-    candidates.append([:missing(name), :forbidden(:has(name)), :forbidden(:repeats(name))])
-    usual =
-      Kind.all.filter(kind => search(files, tag, :forbidden(:holds(name, kind))).is_usual(limit))
+    candidates.append([:missing(name), :shows(:has(name)), :shows(:repeats(name))])
+    usual = Kind.all.filter(kind => search(files, tag, :shows(:holds(name, kind))).is_usual(limit))
     for kind in Kind.all {
       if kind == :integer and usual.has(:decimal) { continue }
       if kind != :empty and usual.has(:text) { continue }
-      candidates.push(:forbidden(:holds(name, kind)))
+      candidates.push(:shows(:holds(name, kind)))
     }
   }
 
@@ -239,17 +238,17 @@ fn plain_codes(
 ) -> List<Rarity> {
   kinds = Kind.all.filter(kind => kind != :empty)
   held = kinds
-    .map(kind => search(files, tag, :forbidden(:holds(name, kind))))
+    .map(kind => search(files, tag, :shows(:holds(name, kind))))
     .filter(found => not found.files.is_empty())
-  with_text = search(files, tag, :forbidden(:holds(name, :text))).files.size
+  with_text = search(files, tag, :shows(:holds(name, :text))).files.size
   if files_in(held) < 10 * held.size or 2 * with_text <= files_in(held) { return [] }
 
   var rare = List<Rarity>()
   for found in held {
     tail = held.filter(other => other.files.size <= found.files.size)
     if others.has(found) or files_in(tail) * 100 > found.out_of * limit { continue }
-    :forbidden(:holds(_, kind)) = found.shape else panic("only kinds were searched for")
-    rare.push(search(files, tag, :unlisted(name, value_of(kind))))
+    :shows(:holds(_, kind)) = found.shape else panic("only kinds were searched for")
+    rare.push(search(files, tag, :has_value(name, value_of(kind))))
   }
 
   rare
@@ -268,7 +267,7 @@ test "every sort of shape is listed with the files that a plain search finds" (
     expect rarity == search(files, rarity.place.name, rarity.shape) and not rarity.is_usual(limit)
   }
 
-  expect Set.of(found.filter(rarity => rarity.shape is not :forbidden(:precedes(_, _))))
+  expect Set.of(found.filter(rarity => rarity.shape is not :shows(:precedes(_, _))))
     == Set.of(plain_rarities(files, "i", limit) + plain_rarities(files, "j", limit))
 }
 
@@ -287,9 +286,9 @@ test "the same files are blamed in whatever order they're read" (seed: u64, limi
 }
 
 // The rare orders among 40 files, which are the `odd` ones and then copies of `usual`.
-fn orders(odd: [Text], usual: Str) -> Map<Problem, List<Size>> {
+fn orders(odd: [Text], usual: Str) -> Map<Shape, List<Size>> {
   samples = odd.map(letters => children(letters)) + List.filled(40 - odd.size, children(usual))
-  found = found_in(samples).filter(rarity => rarity.shape is :forbidden(:precedes(_, _)))
+  found = found_in(samples).filter(rarity => rarity.shape is :shows(:precedes(_, _)))
   Map.of(found, rarity => (rarity.shape, rarity.files))
 }
 
@@ -305,7 +304,7 @@ test "a stray child doesn't get a step along the usual order blamed" {
 test "a rare child can be out of its own usual order" {
   samples = ["abx"] + List.filled(19, "axb") + List.filled(380, "ab")
   found = found_in(samples.map(letters => children(letters)))
-  expect found.map(rarity => rarity.shape) == [before("b", "x"), :forbidden(:has("x"))]
+  expect found.map(rarity => rarity.shape) == [before("b", "x"), :shows(:has("x"))]
   expect found[0].files == [0]
 }
 
@@ -315,7 +314,7 @@ test "two odd files are blamed for just their steps against the usual order" (se
   rng.shuffle(edit usual)
   usual.truncate(2 + rng.below(4))
 
-  var odd = List<Text>(), expected = Map<Problem, List<Size>>()
+  var odd = List<Text>(), expected = Map<Shape, List<Size>>()
   for file in 0..2 {
     ranks = List.filled_by(rng.below(7), _ => rng.below(usual.size))
     var letters = ranks.map(rank => usual[rank])
@@ -369,7 +368,7 @@ test "one odd file is blamed for just its steps back, whatever the usual files' 
   var files = List.filled_by(80, _ => draw_usual(edit rng, parts))
   rng.shuffle(edit files[0])
 
-  var expected = Map<Problem, List<Size>>()
+  var expected = Map<Shape, List<Size>>()
   for at in 1..files[0].size {
     (first, second) = (files[0][at - 1], files[0][at])
     if part_of(first) > part_of(second) {
@@ -378,12 +377,12 @@ test "one odd file is blamed for just its steps back, whatever the usual files' 
   }
 
   found = found_in(files.map(letters => children(letters.utf8_lossy())))
-    .filter(rarity => rarity.shape is :forbidden(:precedes(_, _)))
+    .filter(rarity => rarity.shape is :shows(:precedes(_, _)))
   expect Map.of(found, rarity => (rarity.shape, rarity.files)) == expected
 }
 
 // Each pair is a number of files, and the children that each of them has.
-fn found_among(groups: [(Size, Text)]) -> List<(Problem, List<Size>, Int)> {
+fn found_among(groups: [(Size, Text)]) -> List<(Shape, List<Size>, Int)> {
   found_in(pile_of(groups, children)).map(rarity => (rarity.shape, rarity.files, rarity.out_of))
 }
 
@@ -391,10 +390,10 @@ test "one file that's out of order doesn't hide another" {
   expect found_among([(80, "ab"), (13, "abc"), (5, "ac"), (1, "ca"), (1, "ba")])
     == [(before("b", "a"), [99], 94)]
   expect found_among([(92, "ab"), (3, "apb"), (3, "aqb"), (1, "bxa"), (1, "ba")]) == [
-    (:forbidden(:has("x")), [98], 100),
+    (:shows(:has("x")), [98], 100),
     (before("b", "a"), [99], 100),
-    (:forbidden(:has("p")), [92, 93, 94], 100),
-    (:forbidden(:has("q")), [95, 96, 97], 100),
+    (:shows(:has("p")), [92, 93, 94], 100),
+    (:shows(:has("q")), [95, 96, 97], 100),
   ]
 }
 
@@ -452,7 +451,7 @@ test "an order that meets the rule is listed with its files, whatever else is in
 fn rare_codes_in(rows: [Text], limit: Percent) -> List<(Text, List<Size>)> {
   samples = rows.map(row => with_values(row))
   found_in(samples, limit, CodeOptions { forced: Set.of(["a"]) })
-    .filter_map(rarity => if rarity.shape is :unlisted(_, code) {
+    .filter_map(rarity => if rarity.shape is :has_value(_, code) {
       (code, rarity.files)
     } else {
       none
