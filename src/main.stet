@@ -14,7 +14,7 @@ import ./inputs { Input }
 import ./kind_options { KindOptions }
 import ./messages { describe_finding, misfit_report, rare_report, share_of_files }
 import ./names { Namespaces }
-import ./rare { Percent }
+import ./rarity { Percent }
 import ./reader { SchemaFile, read_schema }
 import ./survey { Survey }
 

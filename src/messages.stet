@@ -6,7 +6,8 @@ import ./facts { Shape }
 import ./kind_options { Misfit }
 import ./kinds { Kind, kind_of }
 import ./names { Namespaces, bare_name }
-import ./rare { Percent, Rarity, is_rare, rarities }
+import ./rare { rarities }
+import ./rarity { Percent, Rarity, is_rare }
 import ./schema { Schema, Slot }
 import ./survey { Learned, Survey }
 import ./writer { choice_list, heading, quote_whole }

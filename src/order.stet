@@ -5,10 +5,11 @@
 // heuristic decides how well the schema reads, but not whether the samples pass.
 import graph
 
-// A field, and how many elements had it.
+// A field, and how often it was there. Only the ratio of a link's count to its members' matters, so
+// a caller may count elements or files, so long as it counts both in the same way.
 pub data Member { name: Text, count: Int }
 
-// In `count` elements, `second` came directly after `first`.
+// How often `second` came directly after `first`.
 pub data Link { first: Text, second: Text, count: Int }
 
 // Returns each member's step, in the usual order. A step is the position of its first member.
