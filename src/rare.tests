@@ -1,6 +1,6 @@
 import random
 import ./codes { CodeOptions }
-import ./helpers { survey_of }
+import ./helpers { pile_of, survey_of }
 import ./kinds { Kind }
 
 pub fn found_in(
@@ -10,6 +10,14 @@ pub fn found_in(
 ) -> List<Rarity> {
   survey = survey_of(samples, options)
   rarities(survey.learn().schema, survey, limit)
+}
+
+// Returns each rare shape, its files and how many could have had it. `pile_of` makes the samples.
+pub fn found_among(
+  groups: [(Size, Text)],
+  to_xml: fn(Str) -> Text,
+) -> List<(Shape, List<Size>, Int)> {
+  found_in(pile_of(groups, to_xml)).map(rarity => (rarity.shape, rarity.files, rarity.out_of))
 }
 
 // An element below the root, and the name and kind of each of its attributes and children.

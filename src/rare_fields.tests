@@ -1,26 +1,26 @@
-import ./rare { found_in }
+import ./helpers { with_values }
+import ./rare { found_among, found_in }
 
-// Returns the shapes that are held against the first of 20 files, when the others are `usual`.
-pub fn shapes(odd: Text, usual: Text) -> List<Shape> {
-  found = found_in([odd] + List.filled(19, usual))
-  expect found.all(rarity => rarity.files == [0])
-  found.map(rarity => rarity.shape)
+// The first file is the odd one.
+fn one_in_twenty(odd: Text, usual: Text) -> List<(Shape, List<Size>, Int)> {
+  found_among([(1, odd), (19, usual)], xml => xml)
 }
 
-test shapes {
+test one_in_twenty {
   "<r><a/></r>", "<r><a/></r>"                              => []
-  "<r><a/><x><y/></x></r>", "<r><a/></r>"                   => [:shows(:has("x"))]
-  "<r/>", `<r id="1"/>`                                     => [:missing("@id")]
-  "<r><i><a/></i><i/></r>", "<r><i><a/></i><i><a/></i></r>" => [:missing("a")]
-  "<r><a/><a/></r>", "<r><a/></r>"                          => [:shows(:repeats("a"))]
-  "<r>n/a</r>", "<r>1</r>"                                  => [:shows(:holds("r", :text))]
-  "<r/>", "<r>hello</r>"                                    => [:shows(:holds("r", :empty))]
+  "<r><a/><x><y/></x></r>", "<r><a/></r>"                   => [(:shows(:has("x")), [0], 20)]
+  "<r/>", `<r id="1"/>`                                     => [(:missing("@id"), [0], 20)]
+  "<r><i><a/></i><i/></r>", "<r><i><a/></i><i><a/></i></r>" => [(:missing("a"), [0], 20)]
+  "<r><a/><a/></r>", "<r><a/></r>"                          => [(:shows(:repeats("a")), [0], 20)]
+  "<r>n/a</r>", "<r>1</r>"                                  => [(:shows(:holds("r", :text)), [0], 20)]
+  "<r/>", "<r>hello</r>"                                    => [(:shows(:holds("r", :empty)), [0], 20)]
   "<r>1</r>", "<r>1.5</r>"                                  => []
-  "<other><a/></other>", "<r><a/></r>"                      => [:shows(:has("other"))]
+  "<other><a/></other>", "<r><a/></r>"                      => [(:shows(:has("other")), [0], 20)]
 }
 
 test "a field with a list of codes still has its rare kinds" {
-  expect shapes("<r><a/></r>", "<r><a>EUR</a></r>") == [:shows(:holds("a", :empty))]
+  expect found_among([(1, ""), (19, "EUR")], with_values)
+    == [(:shows(:holds("a", :empty)), [0], 20)]
 }
 
 test "a child that few parents have isn't rare if most files have it" {

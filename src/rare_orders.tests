@@ -1,8 +1,7 @@
 import random
 import ./facts { Shape }
 import ./helpers { pile_of }
-import ./rare { found_in }
-import ./rare_fields { shapes }
+import ./rare { found_among, found_in }
 
 // Each letter is a child.
 fn children(letters: Str) -> Text {
@@ -11,59 +10,53 @@ fn children(letters: Str) -> Text {
 
 fn before(first: Str, second: Str) -> Shape { :shows(:precedes(first, second)) }
 
-// Each pair is a number of files, and the children that each of them has.
-fn found_among(groups: [(Size, Text)]) -> List<(Shape, List<Size>, Int)> {
-  found_in(pile_of(groups, children)).map(rarity => (rarity.shape, rarity.files, rarity.out_of))
-}
-
-// The rare orders among 40 files, which are the `odd` ones and then copies of `usual`.
-fn orders(odd: [Text], usual: Str) -> Map<Shape, List<Size>> {
-  samples = odd.map(letters => children(letters)) + List.filled(40 - odd.size, children(usual))
-  found = found_in(samples).filter(rarity => rarity.shape is :shows(:precedes(_, _)))
-  Map.of(found, rarity => (rarity.shape, rarity.files))
+// Leaves out the other shapes, which odd files often have too.
+fn orders_in(found: [Rarity]) -> Map<Shape, List<Size>> {
+  orders = found.filter(rarity => rarity.shape is :shows(:precedes(_, _)))
+  Map.of(orders, rarity => (rarity.shape, rarity.files))
 }
 
 test "a child that's out of place is blamed, and its new neighbors aren't" {
-  expect shapes(children("zxyw"), children("zyxw")) == [before("x", "y")]
-  expect shapes(children("yxwz"), children("zyxw")) == [before("w", "z")]
-  expect shapes(children("wzyx"), children("zyxw")) == [before("w", "z")]
+  expect found_among([(1, "zxyw"), (19, "zyxw")], children) == [(before("x", "y"), [0], 20)]
+  expect found_among([(1, "yxwz"), (19, "zyxw")], children) == [(before("w", "z"), [0], 20)]
+  expect found_among([(1, "wzyx"), (19, "zyxw")], children) == [(before("w", "z"), [0], 20)]
 }
 
 test "one huge file doesn't set the usual order" {
-  odd = "<all>{children("ba").repeat(100)}</all>"
-  expect shapes(odd, "<all>{children("ab").repeat(2)}</all>") == [before("b", "a")]
+  groups: List<(Size, Text)> = [(1, children("ba").repeat(100)), (19, children("ab").repeat(2))]
+  expect found_among(groups, parents => "<all>{parents}</all>") == [(before("b", "a"), [0], 20)]
 }
 
 test "a mistake is found beside children that really come in either order" {
-  samples =
-    [children("abyz")] + List.filled(10, children("zaby")) + List.filled(10, children("zbay"))
-  expect found_in(samples).map(rarity => (rarity.shape, rarity.files)) == [(before("y", "z"), [0])]
+  expect found_among([(1, "abyz"), (10, "zaby"), (10, "zbay")], children)
+    == [(before("y", "z"), [0], 21)]
 }
 
 test "a rare child can be out of its own usual order" {
-  samples = ["abx"] + List.filled(19, "axb") + List.filled(380, "ab")
-  found = found_in(samples.map(letters => children(letters)))
-  expect found.map(rarity => rarity.shape) == [before("b", "x"), :shows(:has("x"))]
-  expect found[0].files == [0]
+  expect found_among([(1, "abx"), (19, "axb"), (380, "ab")], children) == [
+    (before("b", "x"), [0], 20),
+    (:shows(:has("x")), List.filled_by(20, file => Size(file)), 400),
+  ]
 }
 
 test "a child that usually follows an alternating pair is blamed for coming before it" {
-  expect orders(["xab"], "ababx") == Map.of_pairs([(before("x", "a"), [0])])
+  expect found_among([(1, "xab"), (39, "ababx")], children) == [(before("x", "a"), [0], 40)]
 }
 
 test "a stray child in one file doesn't hide the wrong order in another" {
-  expect orders(["ba", "bxa"], "ab").entry_list()
-    == [MapEntry { key: before("b", "a"), value: [0] }]
+  expect found_among([(1, "ba"), (1, "bxa"), (38, "ab")], children)
+    == [(:shows(:has("x")), [1], 40), (before("b", "a"), [0], 40)]
 }
 
 test "a stray child doesn't get a step along the usual order blamed" {
-  expect orders(["cxa", "aca"], "abc").keys() == [before("c", "a")]
+  found = found_in(pile_of([(1, "cxa"), (1, "aca"), (38, "abc")], children))
+  expect orders_in(found).keys() == [before("c", "a")]
 }
 
 test "one file that's out of order doesn't hide another" {
-  expect found_among([(80, "ab"), (13, "abc"), (5, "ac"), (1, "ca"), (1, "ba")])
+  expect found_among([(80, "ab"), (13, "abc"), (5, "ac"), (1, "ca"), (1, "ba")], children)
     == [(before("b", "a"), [99], 94)]
-  expect found_among([(92, "ab"), (3, "apb"), (3, "aqb"), (1, "bxa"), (1, "ba")]) == [
+  expect found_among([(92, "ab"), (3, "apb"), (3, "aqb"), (1, "bxa"), (1, "ba")], children) == [
     (:shows(:has("x")), [98], 100),
     (before("b", "a"), [99], 100),
     (:shows(:has("p")), [92, 93, 94], 100),
@@ -102,7 +95,8 @@ test "two odd files are blamed for just their steps against the usual order" (se
     }
   }
 
-  expect orders(odd, usual.join("")) == expected
+  files = odd + List.filled(38, usual.join(""))
+  expect orders_in(found_in(files.map(letters => children(letters)))) == expected
 }
 
 // A usual file has a run of parts, and each of those has its own children, in one of these forms.
@@ -146,9 +140,7 @@ test "one odd file is blamed for just its steps back, whatever the usual files' 
     }
   }
 
-  found = found_in(files.map(letters => children(letters.utf8_lossy())))
-    .filter(rarity => rarity.shape is :shows(:precedes(_, _)))
-  expect Map.of(found, rarity => (rarity.shape, rarity.files)) == expected
+  expect orders_in(found_in(files.map(letters => children(letters.utf8_lossy())))) == expected
 }
 
 // Each file is a list of parents, and each letter of those is a child. Some children are seldom
