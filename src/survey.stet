@@ -88,7 +88,7 @@ pub fn Survey.learn(self, given: KindOptions = KindOptions {}) -> Learned {
   require @files.size > 0
   proved require given.fits(@counts.seen)
   claim every element in @counts.seen { result.schema.allows(element) }
-  claim result.schema.adds_lists_to(@without_lists(given))
+  claim result.schema.differs_only_by_lists(@without_lists(given))
     and @has_right_lists(result.schema, given)
   claim read_schema(result.text).schema == result.schema
 
@@ -143,7 +143,7 @@ spec fn Survey.has_right_lists(self, schema: Schema, given: KindOptions) -> Bool
   every place, rule in schema.rules {
     every name, slot in rule.slots {
       any list: List<Text> {
-        slot.has_just(list) and @is_list_of(list, place, name, given)
+        slot.has_just_codes(list) and @is_list_of(list, place, name, given)
       }
     }
   }
@@ -217,7 +217,7 @@ spec fn Survey.follows(
         == (inferred.kinds.has(kind) and (slot.codes.is_empty() or kind == :empty))
     })
       and any list: List<Text> {
-        slot.has_just(list) and is_right_list(list, @samples, place, name, @codes.options)
+        slot.has_just_codes(list) and is_right_list(list, @samples, place, name, @codes.options)
       }
   }
 }
@@ -231,7 +231,7 @@ proof fn slot_follows(
   place: Place,
   name: Text,
 ) {
-  require schema.adds_lists_to(plain), plain.sets_kinds_in(seen, given)
+  require schema.differs_only_by_lists(plain), plain.sets_kinds_in(seen, given)
   require survey.has_right_lists(schema, given)
   claim (schema.slot_at(place, name) is none) == (seen.slot_at(place, name) is none)
   claim if schema.slot_at(place, name) is some(slot)
@@ -273,7 +273,7 @@ fn Outline.written(take self) -> Learned {
 fn Survey.outline(self, given: KindOptions) -> Outline {
   proved require given.fits(@counts.seen)
   claim every element in @counts.seen { result.schema.allows(element) }
-  claim result.schema.adds_lists_to(@without_lists(given))
+  claim result.schema.differs_only_by_lists(@without_lists(given))
     and @has_right_lists(result.schema, given)
 
   plain = @without_lists(given)
@@ -388,7 +388,7 @@ proof fn lists_are_right(
   given: KindOptions,
 ) {
   require are_fields_of(fields, plain), survey.are_lists_of(lists, fields, given)
-  require schema.adds_lists_to(plain), schema.has_lists(lists)
+  require schema.differs_only_by_lists(plain), schema.takes_codes_from(lists)
   claim survey.has_right_lists(schema, given)
 
   prove are_fields_of(fields, schema)
@@ -402,7 +402,7 @@ proof fn still_passes(
   given: KindOptions,
 ) {
   require survey.counts.seen.has(element), plain.allows(element), plain.has_no_codes()
-  require schema.adds_lists_to(plain), survey.has_right_lists(schema, given)
+  require schema.differs_only_by_lists(plain), survey.has_right_lists(schema, given)
   claim schema.allows(element)
 
   prove any sample in survey.samples { sample.elements.has(element) }
