@@ -12,6 +12,31 @@ ENTITY_REFERENCE = re.compile(r"&([^#&;]+);")
 UNDEFINED_ENTITY = expat.errors.codes[expat.errors.XML_ERROR_UNDEFINED_ENTITY]
 
 
+class Source:
+    """A file's bytes and their encoding, which is decided here and nowhere else."""
+
+    def __init__(self, contents):
+        self.contents = contents
+        self.override = None  # Expat is only told the encoding where it would choose another.
+        if contents.startswith(codecs.BOM_UTF8):
+            self.encoding = self.override = "utf-8"
+        elif contents.startswith((codecs.BOM_UTF16_BE, b"\0")):
+            self.encoding = "utf-16be"
+        elif contents.startswith(codecs.BOM_UTF16_LE) or contents[1:2] == b"\0":
+            self.encoding = "utf-16le"
+        elif declared := DECLARED_ENCODING.match(contents):
+            self.encoding = declared[1].decode().lower()
+        else:
+            self.encoding = "utf-8"
+
+    def decoded(self):
+        return self.contents.decode(self.encoding)
+
+    def decoded_if_needed(self):
+        """Expat takes any encoding that it doesn't know to have one byte for each character."""
+        return self.contents if self.encoding in EXPAT_ENCODINGS else self.decoded()
+
+
 class Builder(ElementTree.TreeBuilder):
     """Also keeps the namespace prefixes and whether there's a DOCTYPE, which a tree forgets."""
 
@@ -27,9 +52,9 @@ class Builder(ElementTree.TreeBuilder):
     def doctype(self, *_):
         self.has_doctype = True
 
-    def read(self, source, encoding=None):
+    def read(self, xml, encoding=None):
         """An `encoding` overrides the one that's declared."""
-        root = ElementTree.fromstring(source, ElementTree.XMLParser(target=self, encoding=encoding))
+        root = ElementTree.fromstring(xml, ElementTree.XMLParser(target=self, encoding=encoding))
         return Tree(flatten(root), [Prefix(name, uri) for name, uri in sorted(self.prefixes)])
 
 
@@ -41,7 +66,8 @@ class EntityCheck:
     """
 
     def __init__(self):
-        self.entities = dict.fromkeys(["amp", "lt", "gt", "apos", "quot"], "")
+        self.entities = {}
+        self.checked = {"amp", "lt", "gt", "apos", "quot"}  # These need no declaration.
         self.in_doctype = self.in_attlist = False
         self.parser = parser = expat.ParserCreate("utf-8")
         parser.DefaultHandlerExpand = self.see_markup
@@ -86,52 +112,42 @@ class EntityCheck:
         waiting = ENTITY_REFERENCE.findall(markup)[::-1]
         while waiting:
             name = waiting.pop()
+            if name in self.checked:
+                continue  # One look is enough, however often it's used.
             if name not in self.entities:
                 line, column = self.parser.CurrentLineNumber, self.parser.CurrentColumnNumber
                 raise NotXml(f"undefined entity &{name};: line {line}, column {column}")
+            self.checked.add(name)
             waiting += ENTITY_REFERENCE.findall(self.entities[name])[::-1]
-            self.entities[name] = ""  # One look is enough, however often it's used.
 
 
 def parse(contents):
     try:
-        return read_tree(contents)
+        return read_tree(Source(contents))
     except (ElementTree.ParseError, expat.ExpatError, LookupError, ValueError) as error:
         raise NotXml(str(error))
 
 
-def encoding_of(contents):
-    if contents.startswith((codecs.BOM_UTF16_BE, b"\0")):
-        return "utf-16be"
-    if contents.startswith(codecs.BOM_UTF16_LE) or contents[1:2] == b"\0":
-        return "utf-16le"
-    declared = DECLARED_ENCODING.match(contents)  # This doesn't match after a byte order mark.
-    return declared[1].decode().lower() if declared else "utf-8"
+def read_tree(source):
+    """Parses a file once if it has no DOCTYPE, and otherwise a second time for its entities.
 
-
-def decoded(contents):
-    return contents.decode(encoding_of(contents))
-
-
-def decoded_if_needed(contents):
-    """Expat takes any encoding that it doesn't know to have one byte for each character."""
-    return contents if encoding_of(contents) in EXPAT_ENCODINGS else decoded(contents)
-
-
-def read_tree(contents):
+    There's a third time only if ElementTree refuses an entity that the second finds no fault with.
+    """
     builder = Builder()
-    marked = "utf-8" if contents.startswith(codecs.BOM_UTF8) else None
     try:
-        tree = builder.read(decoded_if_needed(contents), marked)
+        tree = builder.read(source.decoded_if_needed(), source.override)
     except ElementTree.ParseError as error:
         if not builder.has_doctype or error.code != UNDEFINED_ENTITY:
             raise
-        # ElementTree may not name the entity. It may also have imagined one, in a piece of a long
-        # declaration, which it doesn't do once the file is decoded.
-        EntityCheck().run(decoded(contents))
-        return Builder().read(decoded(contents))
+        tree = None  # ElementTree may not name the entity, so the refusal is left to EntityCheck.
+
     if builder.has_doctype:
-        EntityCheck().run(decoded(contents))
+        EntityCheck().run(source.decoded())
+
+    if tree is None:
+        # ElementTree may have imagined the entity, in a piece of a long declaration. It doesn't do
+        # that once the file is decoded.
+        tree = Builder().read(source.decoded())
     return tree
 
 
