@@ -1,9 +1,12 @@
 // Collects each field's codes, which are its different nonempty values, and decides which fields
 // get a list of them.
+import ./code_files {
+  FilesByCode, count_with_any, files_of, files_with_any, files_with_code, gives_code, has_code,
+  is_code, is_complete,
+}
 import ./elements { Document, Element, Field, Place }
 import ./facts { ever }
 import ./names { bare_name }
-import ./sightings { files_with_code, gives_code, has_code }
 
 const longest_code = 30  // bytes
 const files_per_code = 10
@@ -20,25 +23,6 @@ fn CodeOptions.forces(self, name: Str) -> Bool { @forced.has(bare_name(name)) }
 spec fn is_forced(options: CodeOptions, name: Text) -> Bool {
   opaque
   options.forces(name) returns _ and options.forces(name)
-}
-
-// For each of a field's codes, the files that have it, in ascending order.
-pub type FilesByCode = Map<Text, List<Size>>
-
-spec fn files_of(by_code: FilesByCode, code: Text) -> [Int] {
-  if by_code.get(code) is some(files) { files } else { [] }
-}
-
-// It has just the codes and files that a search of the samples would find.
-pub spec fn is_complete(
-  by_code: FilesByCode,
-  samples: [Document],
-  place: Place,
-  name: Text,
-) -> Bool {
-  (every _, files in by_code { not files.is_empty() }) and every code: Text {
-    files_of(by_code, code) == files_with_code(samples, place, name, code)
-  }
 }
 
 // Once a field has too many codes or too long a one, no later file can mend that. So its values are
@@ -71,10 +55,6 @@ spec fn Values.is_bounded(self, name: Text, options: CodeOptions) -> Bool {
   } else {
     is_forced(options, name) or are_few_and_short(@by_code.keys(), options)
   }
-}
-
-pub spec fn is_code(samples: [Document], place: Place, name: Text, code: Text) -> Bool {
-  any sample in samples { has_code(sample.elements, place, name, code) }
 }
 
 spec fn Values.describes(self, samples: [Document], place: Place, name: Text) -> Bool {
@@ -215,11 +195,6 @@ fn Values.add(edit self, file: Size, field: Field, options: CodeOptions) {
   }
 }
 
-pub proof fn complete_means(by_code: FilesByCode, samples: [Document], place: Place, name: Text) {
-  require is_complete(by_code, samples, place, name)
-  claim every code: Text { by_code.has(code) == is_code(samples, place, name, code) }
-}
-
 proof fn still_describes(
   was: Values,
   now: Values,
@@ -232,14 +207,14 @@ proof fn still_describes(
   require takes_in(was, now, samples.size, code => has_code(added.elements, place, name, code))
   claim now.describes(samples + [added], place, name)
 
-  if not was.is_dropped { complete_means(was.by_code, samples, place, name) }
+  if not was.is_dropped { code_files.complete_means(was.by_code, samples, place, name) }
   if not now.is_dropped {
     prove every code: Text {
       files_of(now.by_code, code) == files_with_code(samples + [added], place, name, code)
     } by {
-      sightings.with_code_means(samples, place, name, code)
+      code_files.with_code_means(samples, place, name, code)
       prove not files_of(was.by_code, code).has(samples.size)
-      sightings.one_more_with_code(samples, added, place, name, code)
+      code_files.one_more_with_code(samples, added, place, name, code)
     }
   }
 }
@@ -256,10 +231,6 @@ pub fn Codes.kept(self, place: Place, name: Text) -> read FilesByCode? {
 pub spec fn are_codes(codes: [Text], samples: [Document], place: Place, name: Text) -> Bool {
   codes.strictly_sorted((a, b) => a < b)
     and every code: Text { codes.has(code) == is_code(samples, place, name, code) }
-}
-
-pub spec fn count_with_any(samples: [Document], place: Place, name: Text, codes: [Text]) -> Int {
-  samples.count(sample => any code in codes { has_code(sample.elements, place, name, code) })
 }
 
 pub spec fn count_with_text(samples: [Document], place: Place, name: Text) -> Int {
@@ -314,7 +285,7 @@ pub fn Codes.list(self, place: Place, name: Text, text_files: Size) -> List<Text
   }
 
   codes = by_code.keys().sorted()
-  proof complete_means(by_code, @samples, place, name)
+  proof code_files.complete_means(by_code, @samples, place, name)
   proof permutation_distinct(codes, by_code.keys(), code => code)
   prove are_codes(codes, @samples, place, name)
   prove every other: List<Text> {
@@ -324,7 +295,7 @@ pub fn Codes.list(self, place: Place, name: Text, text_files: Size) -> List<Text
   }
 
   files = files_with_any(by_code, codes)
-  proof union_means(files, by_code, codes, @samples, place, name)
+  proof code_files.union_means(files, by_code, codes, @samples, place, name)
   is_earned = files.size >= files_per_code * codes.size and text_files * 2 > files.size
   if is_earned or @options.forces(name) { codes } else { [] }
 }
@@ -340,7 +311,7 @@ proof fn nothing_to_list(
   require values.by_code.is_empty()
   claim every codes: List<Text> { not make_a_list(codes, samples, place, name, options) } by {
     if not values.is_dropped {
-      complete_means(values.by_code, samples, place, name)
+      code_files.complete_means(values.by_code, samples, place, name)
       if codes.size > 0 { prove not is_code(samples, place, name, codes[0]) }
     } else if are_codes(codes, samples, place, name) {
       pigeonhole(values.dropped, code => code, codes)
@@ -387,51 +358,4 @@ pub fn Codes.unmatched(self) -> List<Text> {
   @options.forced.keys().filter(
     wanted => not @by_place.any((_, by_name) => by_name.any((name, _) => bare_name(name) == wanted))
   )
-}
-
-pub fn files_with_any(by_code: FilesByCode, codes: [Text]) -> Set<Size> {
-  claim is_union(result, by_code, codes)
-
-  var files = Set<Size>()
-  for at, code in codes {
-    invariant is_union(files, by_code, codes[..at])
-
-    files.extend(by_code[code])
-  }
-
-  files
-}
-
-pub spec fn is_union(files: Set<Size>, by_code: FilesByCode, codes: [Text]) -> Bool {
-  (every file in files.keys() {
-    any code in codes { files_of(by_code, code).has(file) }
-  })
-    and every code in codes {
-      by_code.get(code) is some(its) and every file in its { files.has(file) }
-    }
-}
-
-pub proof fn union_means(
-  files: Set<Size>,
-  by_code: FilesByCode,
-  codes: [Text],
-  samples: [Document],
-  place: Place,
-  name: Text,
-) {
-  require is_complete(by_code, samples, place, name), is_union(files, by_code, codes)
-  claim files.size == count_with_any(samples, place, name, codes)
-
-  prove every code in codes {
-    every file: Int {
-      files_of(by_code, code).has(file)
-        == (0 <= file < samples.size and has_code(samples[file].elements, place, name, code))
-    }
-  } by {
-    sightings.with_code_means(samples, place, name, code)
-  }
-
-  sightings.set_counted(files, samples, elements => any code in codes {
-    has_code(elements, place, name, code)
-  })
 }

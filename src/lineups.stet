@@ -2,6 +2,7 @@
 // would grow with the square of an element's children, so each different lineup is kept instead.
 import ./elements { Document, Element, Field, Place, is_attribute }
 import ./facts { is_ordered_pair }
+import ./file_lists { set_counted, subset_counted }
 import ./sightings { files_showing }
 
 // Some `first` is anywhere before some `second`, and both are children.
@@ -383,11 +384,11 @@ proof fn counted(found: Set<Size>, samples: [Document], place: Place, first: Tex
     found.size == count_with_order(samples, place, first, second)
   }
 
-  sightings.subset_counted(found, samples, elements => has_order(elements, place, first, second))
+  subset_counted(found, samples, elements => has_order(elements, place, first, second))
   if every file: Int {
     if file_has_order(samples, file, place, first, second) { has_file(found.keys(), file) }
   } {
-    sightings.set_counted(found, samples, elements => has_order(elements, place, first, second))
+    set_counted(found, samples, elements => has_order(elements, place, first, second))
   }
 }
 

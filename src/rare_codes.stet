@@ -1,10 +1,10 @@
 // Finds the rare codes of a field that has a list. A code is judged together with its tail, which
 // is all the codes that are in no more files, so that a long tail of proper codes isn't rare.
-import ./codes { FilesByCode, count_with_any, is_code, is_complete }
+import ./code_files { FilesByCode, count_with_any, files_with_code, has_code, is_code, is_complete }
 import ./elements { Document, Place }
 import ./kinds { Kind, kind_of }
 import ./rarity { Percent, Rarity, lists }
-import ./sightings { files_showing, files_with_code, has_code }
+import ./sightings { files_showing }
 import ./survey { Survey }
 
 pub spec fn is_rare_code(
@@ -121,8 +121,8 @@ fn rare_tail(
 
     middle = (most + too_many) / 2
     tail = codes_up_to(by_code, middle)
-    together = codes.files_with_any(by_code, tail)
-    proof codes.union_means(together, by_code, tail, samples, place, name)
+    together = code_files.files_with_any(by_code, tail)
+    proof code_files.union_means(together, by_code, tail, samples, place, name)
     proof tail_means(by_code, tail, samples, place, name, middle)
     if together.size * 100 <= out_of * limit { most = middle } else { too_many = middle }
   }
@@ -163,7 +163,7 @@ proof fn tail_means(
   require is_complete(by_code, samples, place, name), are_up_to(tail, by_code, most)
   claim count_with_any(samples, place, name, tail) == tail_size(samples, place, name, most)
 
-  codes.complete_means(by_code, samples, place, name)
+  code_files.complete_means(by_code, samples, place, name)
   prove every code: Text {
     tail.has(code)
       == (is_code(samples, place, name, code)

@@ -2,10 +2,11 @@
 //
 // Rarity counts files and not elements. A discount on one item in a hundred is no mistake if most
 // files have one, and listing those files would help nobody.
+import ./code_files { files_with_code }
 import ./elements { Document, Place }
 import ./facts { Shape }
 import ./rare_codes { is_rare_code }
-import ./sightings { files_at, files_lacking, files_showing, files_with_code }
+import ./sightings { files_at, files_lacking, files_showing }
 
 // Half the files or more can't be the exception.
 pub type Percent = Int where 0 <= it < 50

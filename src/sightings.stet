@@ -1,8 +1,9 @@
 // Remembers which files showed each fact. Files are numbered as they're added, so every list of
 // them is in ascending order.
 import ./counts { Counts, Tally, tally_means }
-import ./elements { Document, Element, Field, Place }
+import ./elements { Document, Element, Place }
 import ./facts { Fact, ever, invariably }
+import ./file_lists { files_where, last_is_added, only_if }
 import ./kinds { Kind }
 
 // The files that have an element at one place. `throughout` has, for each field, the files in which
@@ -11,11 +12,6 @@ pub type Sightings {
   pub readonly files: List<Size>,
   pub readonly by_fact: Map<Fact, List<Size>>,
   throughout: Map<Text, List<Size>>,
-}
-
-// The numbers of the samples whose elements pass a test, each once and in order.
-spec fn files_where(samples: [Document], passes: fn([Element]) -> Bool) -> [Int] {
-  range_list(0, samples.size).filter(file => passes(samples[file].elements))
 }
 
 spec fn has_place(elements: [Element], place: Place) -> Bool {
@@ -30,23 +26,6 @@ pub spec fn files_at(samples: [Document], place: Place) -> [Int] {
 pub spec fn files_showing(samples: [Document], place: Place, fact: Fact) -> [Int] {
   opaque
   files_where(samples, elements => ever(elements, place, fact))
-}
-
-pub spec fn gives_code(fields: [Field], name: Text, code: Text) -> Bool {
-  any field in fields {
-    field.name == name and field.value == code and field.kind != :empty
-  }
-}
-
-pub spec fn has_code(elements: [Element], place: Place, name: Text, code: Text) -> Bool {
-  any element in elements {
-    element.place == place and gives_code(element.fields, name, code)
-  }
-}
-
-pub spec fn files_with_code(samples: [Document], place: Place, name: Text, code: Text) -> [Int] {
-  opaque
-  files_where(samples, elements => has_code(elements, place, name, code))
 }
 
 pub spec fn files_lacking(samples: [Document], place: Place, name: Text) -> [Int] {
@@ -270,10 +249,6 @@ proof fn nothing_at(samples: [Document], place: Place) {
   }
 }
 
-pub spec fn only_if(is_wanted: Bool, file: Int) -> [Int] {
-  if is_wanted { [file] } else { [] }
-}
-
 proof fn one_more(samples: [Document], file: Int, place: Place) {
   require file >= 0, samples.size == file + 1
 
@@ -303,86 +278,7 @@ proof fn one_more(samples: [Document], file: Int, place: Place) {
   last_is_added(samples, file, elements => has_place(elements, place))
 }
 
-proof fn last_is_added(samples: [Document], file: Int, passes: fn([Element]) -> Bool) {
-  require file >= 0, samples.size == file + 1
-  claim files_where(samples, passes)
-    == files_where(samples[..file], passes) + only_if(passes(samples[file].elements), file)
-
-  filter_same(
-    range_list(0, file),
-    at => passes(samples[at].elements),
-    at => passes(samples[..file][at].elements),
-  )
-}
-
-pub proof fn one_more_with_code(
-  samples: [Document],
-  added: Document,
-  place: Place,
-  name: Text,
-  code: Text,
-) {
-  claim files_with_code(samples + [added], place, name, code)
-    == files_with_code(samples, place, name, code)
-      + only_if(has_code(added.elements, place, name, code), samples.size)
-
-  last_is_added(samples + [added], samples.size, elements => has_code(elements, place, name, code))
-}
-
-pub proof fn with_code_means(samples: [Document], place: Place, name: Text, code: Text) {
-  claim every file: Int {
-    files_with_code(samples, place, name, code).has(file)
-      == (0 <= file < samples.size and has_code(samples[file].elements, place, name, code))
-  }
-}
-
 pub proof fn showing_counted(samples: [Document], place: Place, fact: Fact) {
   claim files_showing(samples, place, fact).size
     == samples.count(sample => ever(sample.elements, place, fact))
-}
-
-// A set of the files that pass a test is as large as their count.
-pub proof fn set_counted(files: Set<Size>, samples: [Document], passes: fn([Element]) -> Bool) {
-  require every file in files.keys() { file < samples.size and passes(samples[file].elements) }
-  require every file, sample in samples {
-    if passes(sample.elements) {
-      any other in files.keys() { other == file }
-    }
-  }
-
-  claim files.size == samples.count(sample => passes(sample.elements))
-
-  spec wanted = files_where(samples, passes)
-  prove every file: Int {
-    wanted.has(file) == (0 <= file < samples.size and passes(samples[file].elements))
-  }
-
-  same_size(files, wanted)
-}
-
-// A set of some of the files that pass a test is no larger than their count.
-pub proof fn subset_counted(files: Set<Size>, samples: [Document], passes: fn([Element]) -> Bool) {
-  require every file in files.keys() { file < samples.size and passes(samples[file].elements) }
-  claim files.size <= samples.count(sample => passes(sample.elements))
-
-  spec wanted = files_where(samples, passes)
-  prove every file: Int {
-    wanted.has(file) == (0 <= file < samples.size and passes(samples[file].elements))
-  }
-
-  pigeonhole(files.keys().map(file => Int(file)), file => file, wanted)
-}
-
-proof fn same_size(files: Set<Size>, wanted: [Int]) {
-  require wanted.all_distinct(file => file)
-  require every file in files.keys() { wanted.has(file) }
-  require every file in wanted {
-    any other in files.keys() { other == file }
-  }
-
-  claim files.size == wanted.size
-
-  spec numbers = files.keys().map(file => Int(file))
-  pigeonhole(numbers, file => file, wanted)
-  pigeonhole(wanted, file => file, numbers)
 }

@@ -2,7 +2,8 @@
 part survey_text, survey_lists
 part proofs/samples_pass, proofs/sample_order, proofs/named_kinds
 
-import ./codes { CodeOptions, Codes, is_code, is_right_list, lists_ignore_order }
+import ./code_files { is_code }
+import ./codes { CodeOptions, Codes, is_right_list, lists_ignore_order }
 import ./counts { Counts, order_leaves_no_trace }
 import ./elements { Document, Element, Place, document_place }
 import ./etree { Prefix }
