@@ -7,6 +7,11 @@ pub spec fn files_where(samples: [Document], passes: fn([Element]) -> Bool) -> [
   range_list(0, samples.size).filter(file => passes(samples[file].elements))
 }
 
+// Claims range over every Int. `files.has` only takes a Size, so it would panic on the others.
+pub spec fn has_file(files: [Size], file: Int) -> Bool {
+  any other in files { other == file }
+}
+
 pub spec fn only_if(is_wanted: Bool, file: Int) -> [Int] {
   if is_wanted { [file] } else { [] }
 }

@@ -10,7 +10,8 @@
 //   to be rare closes a cycle, and b a then goes against no order.
 import ./elements { Document, Element, Place, is_attribute }
 import ./facts { Fact }
-import ./lineups { Orders, count_with_order }
+import ./lineup_index { LineupIndex }
+import ./lineups { count_with_order }
 import ./odd_links { odd_links }
 import ./order { Link }
 import ./rarity { Percent, Rarity, chances, is_rare, lists }
@@ -67,7 +68,7 @@ pub fn rare_orders(place: Place, rule: Rule, survey: Survey, limit: Percent) -> 
   by_step = links_by_step(rule, seen)
   if by_step.is_empty() { return [] }
 
-  orders = survey.lineups.at(place)
+  index = LineupIndex.of(survey.lineups, place)
   var found = List<Rarity>()
   steps = by_step.keys().sorted()
   for at, step in steps {
@@ -77,7 +78,7 @@ pub fn rare_orders(place: Place, rule: Rule, survey: Survey, limit: Percent) -> 
     }
 
     links = by_step[step].sorted_by(link => (link.first[..], link.second[..]))
-    found.append(rare_links(place, links, seen, orders, limit))
+    found.append(rare_links(place, links, seen, index, limit))
   }
 
   prove every _, group in by_step { covers_links(found, survey.samples, place, group, limit) }
@@ -132,27 +133,27 @@ fn rare_links(
   place: Place,
   links: [Link],
   seen: Sightings,
-  orders: Orders,
+  index: LineupIndex,
   limit: Percent,
 ) -> List<Rarity> {
-  proved require orders.place == place and seen.describes(orders.samples, place)
+  proved require index.place == place and seen.describes(index.samples, place)
   proved require every link in links { is_seen(link, seen) }
-  claim every rarity in result { rarity.is_true_of(orders.samples, limit) }
-  claim covers_links(result, orders.samples, place, links, limit)
+  claim every rarity in result { rarity.is_true_of(index.samples, limit) }
+  claim covers_links(result, index.samples, place, links, limit)
 
   having_both = links.map(link => seen.count_having_both(link.first, link.second))
   odd = Set.of(odd_links(links, having_both, seen, limit))
   var found = List<Rarity>()
   for at, link in links {
-    invariant every rarity in found { rarity.is_true_of(orders.samples, limit) }
-    invariant covers_links(found, orders.samples, place, links[..at], limit)
+    invariant every rarity in found { rarity.is_true_of(index.samples, limit) }
+    invariant covers_links(found, index.samples, place, links[..at], limit)
 
-    proof sightings.having_both_means(seen, orders.samples, place, link.first, link.second)
-    proof lineups.direct_orders_count(orders.samples, place, link.first, link.second)
+    proof sightings.having_both_means(seen, index.samples, place, link.first, link.second)
+    proof lineups.direct_orders_count(index.samples, place, link.first, link.second)
     prove link.count == seen.showing(:precedes(link.first, link.second)).size
     out_of = having_both[at]
     if is_rare(link.count, out_of, limit)
-        and (odd.has(link) or goes_against_most(link, out_of, orders, limit)) {
+        and (odd.has(link) or goes_against_most(link, out_of, index, limit)) {
       fact = Fact.precedes(link.first, link.second)
       found.push(Rarity { place, shape: :shows(fact), files: seen.showing(fact), out_of })
     }
@@ -177,9 +178,9 @@ spec fn covers_links(
 
 // Whether few of the files with both children have them in the link's order, at any distance, and
 // most have them the other way around. No other child has a say in this.
-fn goes_against_most(link: Link, having_both: Size, orders: Orders, limit: Percent) -> Bool {
-  not orders.is_in_more_than(link.first, link.second, having_both * limit / 100)
-    and orders.is_in_more_than(link.second, link.first, having_both / 2)
+fn goes_against_most(link: Link, having_both: Size, index: LineupIndex, limit: Percent) -> Bool {
+  not index.is_in_more_than(link.first, link.second, having_both * limit / 100)
+    and index.is_in_more_than(link.second, link.first, having_both / 2)
 }
 
 // Samples have a rare order both ways around, so a schema that they pass has to allow either.
