@@ -4,26 +4,13 @@ import ./code_files {
   FilesByCode, count_with_any, files_of, files_with_any, files_with_code, gives_code, has_code,
   is_code, is_complete,
 }
+import ./code_options { CodeOptions, is_forced }
 import ./elements { Document, Element, Field, Place }
 import ./facts { ever }
 import ./names { bare_name }
 
 const longest_code = 30  // bytes
 const files_per_code = 10
-
-pub const default_max_codes = 20
-
-pub type MaxCodes = Int where 0 <= it <= 1000
-
-// `forced` has the bare names of the fields that get a list, whatever their codes are.
-pub data CodeOptions { max_codes: MaxCodes = default_max_codes, forced: Set<Text> = Set() }
-
-fn CodeOptions.forces(self, name: Str) -> Bool { @forced.has(bare_name(name)) }
-
-spec fn is_forced(options: CodeOptions, name: Text) -> Bool {
-  opaque
-  options.forces(name) returns _ and options.forces(name)
-}
 
 // Once a field has too many codes or too long a one, no later file can mend that. So its values are
 // dropped, and no more are kept, unless its list is forced. `dropped` has the codes that it had
@@ -353,9 +340,7 @@ proof fn same_verdict(
   claim make_a_list(codes, a, place, name, options) == make_a_list(codes, b, place, name, options)
 }
 
-// The forced names that match no field with a code.
-pub fn Codes.unmatched(self) -> List<Text> {
-  @options.forced.keys().filter(
-    wanted => not @by_place.any((_, by_name) => by_name.any((name, _) => bare_name(name) == wanted))
-  )
+// Whether a field with this bare name has had a code, in any block and namespace.
+pub fn Codes.has_field(self, bare: Str) -> Bool {
+  @by_place.any((_, by_name) => by_name.any((name, _) => bare_name(name) == bare))
 }

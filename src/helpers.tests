@@ -1,6 +1,6 @@
 // What the tests of several modules share.
 import random
-import ./codes { CodeOptions }
+import ./code_options { CodeOptions }
 import ./counts { Counts }
 import ./elements { Document }
 import ./survey { Survey }

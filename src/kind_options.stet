@@ -1,35 +1,35 @@
-// The kinds that `--kind NAME=KIND` sets, in place of those that would be learned.
+// The kinds that `--kind NAME=KIND` forces, in place of those that would be learned.
+import ./code_options { CodeOptions }
 import ./counts { Counts, Tally, tally_means }
 import ./elements { Element, Place }
 import ./facts { Fact, ever }
 import ./kinds { Kind, accepts }
 import ./names { bare_name }
 
-// The names are bare, as in zip or @fee.
-pub data KindOptions { by_name: Map<Text, Kind> = Map() }
+// `forced` has the kind for each bare name, such as zip or @fee.
+pub data KindOptions { forced: Map<Text, Kind> = Map() }
 
 pub data BadKindOption { message: Text }
 
-// `forced` has the names that `--code` was given.
-pub fn KindOptions.parse(values: [Text], forced: [Text]) -> KindOptions {
-  var by_name = Map<Text, Kind>()
+pub fn KindOptions.parse(values: [Text], code_options: CodeOptions) -> KindOptions {
+  var forced = Map<Text, Kind>()
   for value in values {
     (name, kind) = parse_value(value) else fail BadKindOption {
       message: "--kind {value} isn't NAME=KIND, where KIND is "
         + "boolean, integer, decimal, date, time, datetime or text",
     }
 
-    if forced.has(name) {
+    if code_options.forced.has(name) {
       fail BadKindOption { message: "--kind {value} conflicts with --code {name}" }
     }
 
-    earlier = by_name.get_or_insert(name, kind)
+    earlier = forced.get_or_insert(name, kind)
     if earlier != kind {
       fail BadKindOption { message: "--kind {value} conflicts with --kind {name}={earlier.name}" }
     }
   }
 
-  KindOptions { by_name }
+  KindOptions { forced }
 }
 
 fn parse_value(value: Str) -> (Str, Kind)? {
@@ -40,19 +40,19 @@ fn parse_value(value: Str) -> (Str, Kind)? {
 
 // `name` is a field's, with its namespace.
 pub fn KindOptions.kind_for(self, name: Str) -> Kind? {
-  if @by_name.is_empty() { none } else { @by_name.get(bare_name(name)) }
+  if @forced.is_empty() { none } else { @forced.get(bare_name(name)) }
 }
 
-pub spec fn given_kind(options: KindOptions, name: Text) -> Kind? {
+pub spec fn forced_kind(options: KindOptions, name: Text) -> Kind? {
   opaque
   if options.kind_for(name) returns _ { options.kind_for(name) } else { none }
 }
 
 pub spec fn KindOptions.suits(self, name: Text, found: Kind) -> Bool {
-  if given_kind(self, name) is some(given) { found == :empty or accepts(given, found) }
+  if forced_kind(self, name) is some(forced) { found == :empty or accepts(forced, found) }
 }
 
-// Each value that was seen is empty, or passes as its field's given kind, if there is one.
+// Each value that was seen is empty, or passes as its field's forced kind, if there is one.
 pub spec fn KindOptions.fits(self, seen: [Element]) -> Bool {
   every element in seen {
     every field in element.fields { @suits(field.name, field.kind) }
@@ -61,7 +61,7 @@ pub spec fn KindOptions.fits(self, seen: [Element]) -> Bool {
 
 // The options whose names match no field, spelled as they were given.
 pub fn KindOptions.unmatched(self, counts: Counts) -> List<Text> {
-  var left = copy @by_name
+  var left = copy @forced
   for _, tally in counts.tallies {
     if left.is_empty() { break }
     for fact, _ in tally.by_fact {
@@ -69,11 +69,11 @@ pub fn KindOptions.unmatched(self, counts: Counts) -> List<Text> {
     }
   }
 
-  @by_name.filter_map((name, kind) => if left.has(name) { "{name}={kind.name}" } else { none })
+  @forced.filter_map((name, kind) => if left.has(name) { "{name}={kind.name}" } else { none })
 }
 
-// Some sample has a value here of the kind `found`, which wouldn't pass as the kind `given`.
-pub data Misfit { place: Place, name: Text, found: Kind, given: Kind }
+// Some sample has a value here of the kind `found`, which wouldn't pass as the kind `forced`.
+pub data Misfit { place: Place, name: Text, found: Kind, forced: Kind }
 
 // An empty value is no misfit, since its line keeps `empty`.
 pub fn KindOptions.misfits(self, counts: Counts) -> List<Misfit> {
@@ -97,9 +97,9 @@ fn KindOptions.misfits_at(self, place: Place, tally: Tally) -> List<Misfit> {
   var misfits = List<Misfit>()
   for fact, _ in tally.by_fact {
     :holds(name, found) = fact else continue
-    given = @kind_for(name) else continue
-    if found != :empty and not accepts(given, found) {
-      misfits.push(Misfit { place, name, found, given })
+    forced = @kind_for(name) else continue
+    if found != :empty and not accepts(forced, found) {
+      misfits.push(Misfit { place, name, found, forced })
     }
   }
 

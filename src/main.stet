@@ -9,7 +9,7 @@ import io
 import printf
 import system
 import ./check { Checker }
-import ./codes { CodeOptions, MaxCodes, default_max_codes }
+import ./code_options { CodeOptions, MaxCodes, default_max_codes }
 import ./inputs { Input }
 import ./kind_options { KindOptions }
 import ./messages { describe_finding, misfit_report, rare_report, share_of_files }
@@ -30,7 +30,7 @@ data Learn {
   out: cli.File,  // where to save the schema
   rare: Percent = 5,  // list the shapes that at most this percentage of the files have
   max_codes: MaxCodes = default_max_codes,  // list a field's codes only if it has at most this many
-  forced: List<Text>,  // always list the codes of this child or @attribute
+  codes: List<Text>,  // always list the codes of this child or @attribute
   // make this child or @attribute a boolean, integer, decimal, date, time, datetime or text
   kinds: List<Text>,
 }
@@ -41,7 +41,7 @@ Learn is cli.Cli {
   out as "-o --out SCHEMA",
   rare as "--rare PERCENT",
   max_codes as "--max-codes N",
-  forced as "--code NAME",
+  codes as "--code NAME",
   kinds as "--kind NAME=KIND"
 }
 
@@ -73,15 +73,22 @@ fn find_inputs(operands: [cli.File]) -> List<Input> {
   found
 }
 
-fn check_kinds(given: KindOptions, survey: Survey) {
-  claim if succeeds { given.fits(survey.counts.seen) }
+fn check_codes(options: CodeOptions, survey: Survey) {
+  unmatched = options.unmatched(survey.codes)
+  if not unmatched.is_empty() {
+    fail Refusal { message: "--code matches no field that has a code: {unmatched.join(", ")}" }
+  }
+}
 
-  unmatched = given.unmatched(survey.counts)
+fn check_kinds(options: KindOptions, survey: Survey) {
+  claim if succeeds { options.fits(survey.counts.seen) }
+
+  unmatched = options.unmatched(survey.counts)
   if not unmatched.is_empty() {
     fail Refusal { message: "--kind matches no field: {unmatched.join(", ")}" }
   }
 
-  misfits = given.misfits(survey.counts)
+  misfits = options.misfits(survey.counts)
   if not misfits.is_empty() {
     for line in misfit_report(misfits, survey) { print_line(line, to: :stderr) }
     fail Refusal { message: "those samples would fail the schema, so it wasn't saved" }
@@ -101,7 +108,8 @@ fn learn(operands: [cli.File], options: Learn) -> u8 {
     last Input.load(file) returned loaded and name == file.name and added == loaded
   }
 
-  given = KindOptions.parse(options.kinds, options.forced) catch e {
+  code_options = CodeOptions { max_codes: options.max_codes, forced: Set.of(options.codes) }
+  kind_options = KindOptions.parse(options.kinds, code_options) catch e {
     fail Refusal { message: e.message }
   }
 
@@ -116,7 +124,7 @@ fn learn(operands: [cli.File], options: Learn) -> u8 {
   // The report mustn't end up in the schema.
   report: Stream = if io.is_same_file(out, "/dev/stdout") { :stderr } else { :stdout }
 
-  var survey = Survey(CodeOptions { max_codes: options.max_codes, forced: Set.of(options.forced) })
+  var survey = Survey(code_options)
   for at, sample in samples {
     invariant Survey.add.calls.size == survey.files.size <= at
     invariant if survey.files.size == at {
@@ -135,13 +143,9 @@ fn learn(operands: [cli.File], options: Learn) -> u8 {
     fail Refusal { message: "none of the samples could be used" }
   }
 
-  unmatched = survey.codes.unmatched()
-  if not unmatched.is_empty() {
-    fail Refusal { message: "--code matches no field that has a code: {unmatched.join(", ")}" }
-  }
-
-  check_kinds(given, survey)
-  learned = survey.learn(given)
+  check_codes(code_options, survey)
+  check_kinds(kind_options, survey)
+  learned = survey.learn(kind_options)
   io.save_or_print(out, add => add(learned.text))
 
   print_line("Learned from {share_of_files(survey.files.size, samples.size)}.", to: report)

@@ -74,11 +74,11 @@ fn mismatch(value: Str, slot: Slot) -> Text {
 // option.
 pub fn misfit_report(misfits: [Misfit], survey: Survey) -> List<Text> {
   var lines = List<Text>()
-  for Misfit { place, name, found, given } in misfits {
+  for Misfit { place, name, found, forced } in misfits {
     block = Place { parent: bare_name(place.parent), name: bare_name(place.name) }
     values = survey.examples.quoted(place, name, [found])
     lines.push(
-      "{heading(block, Namespaces {})}: --kind {bare_name(name)}={given.name} "
+      "{heading(block, Namespaces {})}: --kind {bare_name(name)}={forced.name} "
         + "doesn't take {found.name}, e.g. {values.join(", ")}"
     )
 

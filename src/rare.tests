@@ -1,5 +1,5 @@
 import random
-import ./codes { CodeOptions }
+import ./code_options { CodeOptions }
 import ./helpers { pile_of, survey_of }
 import ./kinds { Kind }
 

@@ -1,5 +1,5 @@
 import random
-import ./codes { CodeOptions }
+import ./code_options { CodeOptions }
 import ./helpers { with_values }
 import ./rare { found_in }
 

@@ -3,7 +3,7 @@
 part schema_kinds, schema_lists
 
 import ./elements { Element, Field, Place, is_attribute }
-import ./kind_options { KindOptions, given_kind }
+import ./kind_options { KindOptions, forced_kind }
 import ./kinds { Kind, accepts }
 
 // An element whose place has no rule can't have attributes or children.

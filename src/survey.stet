@@ -3,13 +3,14 @@ part survey_text, survey_lists
 part proofs/samples_pass, proofs/sample_order, proofs/named_kinds
 
 import ./code_files { is_code }
-import ./codes { CodeOptions, Codes, is_right_list, lists_ignore_order }
+import ./code_options { CodeOptions }
+import ./codes { Codes, is_right_list, lists_ignore_order }
 import ./counts { Counts, order_leaves_no_trace }
 import ./elements { Document, Element, Place, document_place }
 import ./etree { Prefix }
 import ./examples { Examples, examples_ignore_order }
 import ./infer { infer, rules_ignore_order }
-import ./kind_options { KindOptions, given_kind }
+import ./kind_options { KindOptions, forced_kind }
 import ./kinds { Kind }
 import ./lineups { Lineups }
 import ./names { Namespaces }

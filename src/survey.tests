@@ -126,7 +126,7 @@ fn expected_rows(usual: Str, unlisted: Str, name: Str, kind: Kind) -> List<Text>
   rows
 }
 
-test "a given kind changes just its own lines, and every sample still passes" (seed: u64) {
+test "a forced kind changes just its own lines, and every sample still passes" (seed: u64) {
   var rng = random.new(seed)
   drawn = random_samples(edit rng)
 
@@ -134,16 +134,16 @@ test "a given kind changes just its own lines, and every sample still passes" (s
   var samples = List.filled(1 + 9 * rng.below(2), drawn).flat_map(all => all)
   name = pick(edit rng, ["a", "b", "any", "document", "é.1", "@k", "@lang"])
   kind = [Kind.text, :text, :decimal, :integer, :date][rng.below(5)]
-  given = KindOptions { by_name: Map.of_pairs([(name, kind)]) }
+  forced = KindOptions { forced: Map.of_pairs([(name, kind)]) }
   survey = survey_of(samples)
-  if not given.misfits(survey.counts).is_empty() { return }
+  if not forced.misfits(survey.counts).is_empty() { return }
 
-  text = survey.learn(given).text
+  text = survey.learn(forced).text
   unlisted = text_from(samples, CodeOptions { max_codes: 0 })
   expect rows_of(text) == expected_rows(survey.learn().text, unlisted, name, kind)
 
   checker = Checker(read_schema(text).schema)
   for xml in drawn { expect checker.findings(Document.parse(xml)) == [] }
   rng.shuffle(edit samples)
-  expect survey_of(samples).learn(given).text == text
+  expect survey_of(samples).learn(forced).text == text
 }

@@ -1,15 +1,15 @@
 // Gives each field of a schema the list of codes that it should have, if any.
 part of survey
 
-// A field whose kind is given has no list. Any other has the one that the rules for codes give it.
+// A field whose kind is forced has no list. Any other has the one that the rules for codes give it.
 spec fn Survey.should_list(
   self,
   list: [Text],
   place: Place,
   name: Text,
-  given: KindOptions,
+  forced: KindOptions,
 ) -> Bool {
-  if given_kind(given, name) is none {
+  if forced_kind(forced, name) is none {
     is_right_list(list, @samples, place, name, @codes.options)
   } else {
     list.is_empty()
@@ -17,11 +17,11 @@ spec fn Survey.should_list(
 }
 
 // A field has a list exactly if the rules give it one, and that has just the samples' codes.
-spec fn Survey.justifies_codes_in(self, schema: Schema, given: KindOptions) -> Bool {
+spec fn Survey.justifies_codes_in(self, schema: Schema, forced: KindOptions) -> Bool {
   every place, rule in schema.rules {
     every name, slot in rule.slots {
       any list: List<Text> {
-        slot.has_just_codes(list) and @should_list(list, place, name, given)
+        slot.has_just_codes(list) and @should_list(list, place, name, forced)
       }
     }
   }
@@ -48,10 +48,10 @@ spec fn are_fields_of(fields: [(Place, Text)], schema: Schema) -> Bool {
   }
 }
 
-fn Survey.lists(self, fields: [(Place, Text)], given: KindOptions) -> List<FieldList> {
-  claim @decides_each_field(result, fields, given)
+fn Survey.lists(self, fields: [(Place, Text)], forced: KindOptions) -> List<FieldList> {
+  claim @decides_each_field(result, fields, forced)
 
-  fields.map(((place, name)) => FieldList { place, name, codes: @list(place, name, given) })
+  fields.map(((place, name)) => FieldList { place, name, codes: @list(place, name, forced) })
 }
 
 // There's an entry for each of `fields`, in order, with the codes that it should list.
@@ -59,17 +59,18 @@ spec fn Survey.decides_each_field(
   self,
   lists: [FieldList],
   fields: [(Place, Text)],
-  given: KindOptions,
+  forced: KindOptions,
 ) -> Bool {
   lists.size == fields.size and every at, list in lists {
-    (list.place, list.name) == fields[at] and @should_list(list.codes, list.place, list.name, given)
+    (list.place, list.name) == fields[at]
+      and @should_list(list.codes, list.place, list.name, forced)
   }
 }
 
-fn Survey.list(self, place: Place, name: Text, given: KindOptions) -> List<Text> {
-  claim @should_list(result, place, name, given)
+fn Survey.list(self, place: Place, name: Text, forced: KindOptions) -> List<Text> {
+  claim @should_list(result, place, name, forced)
 
-  if given.kind_for(name) is not none { return [] }
+  if forced.kind_for(name) is not none { return [] }
   seen = @sightings[place]
   proof sightings.showing_counted(@samples, place, :holds(name, :text))
   @codes.list(place, name, seen.showing(:holds(name, :text)).size)
@@ -81,11 +82,11 @@ proof fn lists_are_right(
   plain: Schema,
   fields: List<(Place, Text)>,
   lists: List<FieldList>,
-  given: KindOptions,
+  forced: KindOptions,
 ) {
-  require are_fields_of(fields, plain), survey.decides_each_field(lists, fields, given)
+  require are_fields_of(fields, plain), survey.decides_each_field(lists, fields, forced)
   require schema.differs_only_by_lists(plain), schema.takes_codes_from(lists)
-  claim survey.justifies_codes_in(schema, given)
+  claim survey.justifies_codes_in(schema, forced)
 
   prove are_fields_of(fields, schema)
 }

@@ -1,6 +1,6 @@
 import random
 import ./check { Checker }
-import ./codes { MaxCodes }
+import ./code_options { MaxCodes }
 import ./helpers { pick, pile_of, with_values }
 
 // Each pair is a number of files, and the values that each of them has, between commas.

@@ -1,18 +1,18 @@
 // Makes the schema and its text from a survey. The schema is inferred from the counts, and then
-// gets the kinds that `--kind` sets, and then its lists of codes.
+// gets the kinds that `--kind` forces, and then its lists of codes.
 part of survey
 
 pub data Learned { schema: Schema, namespaces: Namespaces, text: Text }
 
-pub fn Survey.learn(self, given: KindOptions = KindOptions {}) -> Learned {
+pub fn Survey.learn(self, forced: KindOptions = KindOptions {}) -> Learned {
   require @files.size > 0
-  proved require given.fits(@counts.seen)
+  proved require forced.fits(@counts.seen)
   claim every element in @counts.seen { result.schema.allows(element) }
-  claim result.schema.differs_only_by_lists(@inferred_with_kinds(given))
-    and @justifies_codes_in(result.schema, given)
+  claim result.schema.differs_only_by_lists(@inferred_with_kinds(forced))
+    and @justifies_codes_in(result.schema, forced)
   claim read_schema(result.text).schema == result.schema
 
-  @outline(given).written()
+  @outline(forced).written()
 }
 
 // All that the text is made from. Unlike a Survey, it has no trace of the samples' order.
@@ -24,23 +24,23 @@ data Outline {
   comments: List<((Place, Text), Text)>,
 }
 
-fn Survey.outline(self, given: KindOptions) -> Outline {
-  proved require given.fits(@counts.seen)
+fn Survey.outline(self, forced: KindOptions) -> Outline {
+  proved require forced.fits(@counts.seen)
   claim every element in @counts.seen { result.schema.allows(element) }
-  claim result.schema.differs_only_by_lists(@inferred_with_kinds(given))
-    and @justifies_codes_in(result.schema, given)
+  claim result.schema.differs_only_by_lists(@inferred_with_kinds(forced))
+    and @justifies_codes_in(result.schema, forced)
 
-  plain = @inferred_with_kinds(given)
+  plain = @inferred_with_kinds(forced)
   roots = plain.rules[document_place].slots.keys()
   commonest_root = commonest(@root_counts(roots))
   fields = fields_of(plain)
-  lists = @lists(fields, given)
+  lists = @lists(fields, forced)
   comments = @comments(lists)
   spec before = plain
   schema = plain.with_lists(lists)
-  proof lists_are_right(self, schema, before, fields, lists, given)
+  proof lists_are_right(self, schema, before, fields, lists, forced)
   prove every element in @counts.seen { schema.allows(element) } by {
-    sample_passes_with_lists(self, schema, before, element, given)
+    sample_passes_with_lists(self, schema, before, element, forced)
   }
 
   Outline {
@@ -52,19 +52,19 @@ fn Survey.outline(self, given: KindOptions) -> Outline {
   }
 }
 
-fn Survey.inferred_with_kinds(self, given: KindOptions) -> Schema {
-  claim result.sets_kinds_in(infer(@counts), given) and result.has_no_codes()
-  claim if given.fits(@counts.seen) {
+fn Survey.inferred_with_kinds(self, forced: KindOptions) -> Schema {
+  claim result.sets_kinds_in(infer(@counts), forced) and result.has_no_codes()
+  claim if forced.fits(@counts.seen) {
     every element in @counts.seen { result.allows(element) }
   }
 
   learned = infer(@counts).sorted()
   spec before = learned
-  schema = learned.with_kinds(given)
-  prove if given.fits(@counts.seen) {
+  schema = learned.with_kinds(forced)
+  prove if forced.fits(@counts.seen) {
     every element in @counts.seen { schema.allows(element) }
   } by {
-    samples_pass_with_kinds(schema, before, given, @counts.seen)
+    samples_pass_with_kinds(schema, before, forced, @counts.seen)
   }
 
   schema

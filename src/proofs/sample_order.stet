@@ -2,27 +2,27 @@
 part of survey
 
 // The same documents in any order, and under any names, give the same text byte for byte.
-pub proof fn order_never_matters(a: Survey, b: Survey, given: KindOptions) {
+pub proof fn order_never_matters(a: Survey, b: Survey, forced: KindOptions) {
   require is_permutation(a.samples, b.samples), a.files.size > 0
-  require given.fits(a.counts.seen), given.fits(b.counts.seen)
+  require forced.fits(a.counts.seen), forced.fits(b.counts.seen)
   require identical(a.codes.options, b.codes.options)
-  claim if a.learn(given) returns first {
-    if b.learn(given) returns second { first.text == second.text }
+  claim if a.learn(forced) returns first {
+    if b.learn(forced) returns second { first.text == second.text }
   }
 
-  same_outline(a, b, given)
+  same_outline(a, b, forced)
 }
 
-proof fn same_outline(a: Survey, b: Survey, given: KindOptions) {
+proof fn same_outline(a: Survey, b: Survey, forced: KindOptions) {
   require is_permutation(a.samples, b.samples), identical(a.codes.options, b.codes.options)
-  require given.fits(a.counts.seen), given.fits(b.counts.seen)
-  claim if a.outline(given) returns first {
-    if b.outline(given) returns second { identical(first, second) }
+  require forced.fits(a.counts.seen), forced.fits(b.counts.seen)
+  claim if a.outline(forced) returns first {
+    if b.outline(forced) returns second { identical(first, second) }
   }
 
   same_elements(a.samples, b.samples)
   same_prefixes(a, b)
-  if a.outline(given) returns _ and b.outline(given) returns _ {
+  if a.outline(forced) returns _ and b.outline(forced) returns _ {
     spec left = infer(a.counts)
     spec right = infer(b.counts)
     prove every place: Place { identical(left.rules.get(place), right.rules.get(place)) } by {
@@ -30,10 +30,10 @@ proof fn same_outline(a: Survey, b: Survey, given: KindOptions) {
     }
 
     equal_schemas_sort_alike(left, right)
-    spec plain = a.inferred_with_kinds(given)
-    prove identical(plain, b.inferred_with_kinds(given))
-    same_lists(a, b, fields_of(plain), given)
-    same_comments(a, b, a.lists(fields_of(plain), given))
+    spec plain = a.inferred_with_kinds(forced)
+    prove identical(plain, b.inferred_with_kinds(forced))
+    same_lists(a, b, fields_of(plain), forced)
+    same_comments(a, b, a.lists(fields_of(plain), forced))
     same_root_counts(a, b, plain.rules[document_place].slots.keys())
   }
 }
@@ -71,15 +71,15 @@ proof fn same_prefixes(a: Survey, b: Survey) {
   same_members_sorted(left, right, (x, y) => x < y)
 }
 
-proof fn same_lists(a: Survey, b: Survey, fields: [(Place, Text)], given: KindOptions) {
+proof fn same_lists(a: Survey, b: Survey, fields: [(Place, Text)], forced: KindOptions) {
   require is_permutation(a.samples, b.samples), identical(a.codes.options, b.codes.options)
-  claim if a.lists(fields, given) returns first {
-    if b.lists(fields, given) returns second { identical(first, second) }
+  claim if a.lists(fields, forced) returns first {
+    if b.lists(fields, forced) returns second { identical(first, second) }
   }
 
-  if a.lists(fields, given) returns left and b.lists(fields, given) returns right {
+  if a.lists(fields, forced) returns left and b.lists(fields, forced) returns right {
     prove every at, field in fields { identical(left[at].codes, right[at].codes) } by {
-      if given_kind(given, field.1) is none {
+      if forced_kind(forced, field.1) is none {
         lists_ignore_order(
           left[at].codes,
           right[at].codes,

@@ -5,14 +5,14 @@ part of survey
 proof fn samples_pass_with_kinds(
   schema: Schema,
   learned: Schema,
-  given: KindOptions,
+  forced: KindOptions,
   seen: [Element],
 ) {
-  require schema.sets_kinds_in(learned, given), given.fits(seen)
+  require schema.sets_kinds_in(learned, forced), forced.fits(seen)
   require every element in seen { learned.allows(element) }
   claim every element in seen { schema.allows(element) } by {
     if schema.rules.get(element.place) is some(rule) {
-      kinds_allow(rule, learned.rules[element.place], given, element.fields)
+      kinds_allow(rule, learned.rules[element.place], forced, element.fields)
     }
   }
 }
@@ -22,10 +22,10 @@ proof fn sample_passes_with_lists(
   schema: Schema,
   plain: Schema,
   element: Element,
-  given: KindOptions,
+  forced: KindOptions,
 ) {
   require survey.counts.seen.has(element), plain.allows(element), plain.has_no_codes()
-  require schema.differs_only_by_lists(plain), survey.justifies_codes_in(schema, given)
+  require schema.differs_only_by_lists(plain), survey.justifies_codes_in(schema, forced)
   claim schema.allows(element)
 
   prove any sample in survey.samples { sample.elements.has(element) }
