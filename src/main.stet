@@ -73,6 +73,46 @@ fn find_inputs(operands: [cli.File]) -> List<Input> {
   found
 }
 
+fn Learn.for_fields(self) -> (CodeOptions, KindOptions) {
+  code_options = CodeOptions { max_codes: @max_codes, forced: Set.of(@codes) }
+  kind_options = KindOptions.parse(@kinds, code_options) catch e {
+    fail Refusal { message: e.message }
+  }
+
+  (code_options, kind_options)
+}
+
+fn check_output(out: cli.File, samples: [Input]) {
+  // A schema with such a name would be taken for a sample the next time.
+  if inputs.has_xml_name(out.text()) or inputs.may_be_sample(out.path(), samples) {
+    fail Refusal { message: "the schema can't be saved over a sample, or as a .xml file" }
+  }
+}
+
+// A sample that can't be used is named in the report, and left out.
+fn survey_samples(samples: [Input], options: CodeOptions, report: Stream) -> Survey {
+  var survey = Survey(options)
+  for at, sample in samples {
+    invariant Survey.add.calls.size == survey.files.size <= at
+    invariant if survey.files.size == at {
+      Input.load never failed and every done in samples[..at] { Input.load(done) returned _ }
+    }
+
+    document = sample.load() catch e {
+      print_line("{sample.name}: left out, as it {e.reason}", to: report)
+      continue
+    }
+
+    survey.add(sample.name, document)
+  }
+
+  if survey.files.is_empty() {
+    fail Refusal { message: "none of the samples could be used" }
+  }
+
+  survey
+}
+
 fn check_codes(options: CodeOptions, survey: Survey) {
   unmatched = options.unmatched(survey.codes)
   if not unmatched.is_empty() {
@@ -108,41 +148,15 @@ fn learn(operands: [cli.File], options: Learn) -> u8 {
     last Input.load(file) returned loaded and name == file.name and added == loaded
   }
 
-  code_options = CodeOptions { max_codes: options.max_codes, forced: Set.of(options.codes) }
-  kind_options = KindOptions.parse(options.kinds, code_options) catch e {
-    fail Refusal { message: e.message }
-  }
-
+  (code_options, kind_options) = options.for_fields()
   samples = find_inputs(operands)
+  check_output(options.out, samples)
   out = options.out.path()
-
-  // A schema with such a name would be taken for a sample the next time.
-  if inputs.has_xml_name(options.out.text()) or inputs.may_be_sample(out, samples) {
-    fail Refusal { message: "the schema can't be saved over a sample, or as a .xml file" }
-  }
 
   // The report mustn't end up in the schema.
   report: Stream = if io.is_same_file(out, "/dev/stdout") { :stderr } else { :stdout }
 
-  var survey = Survey(code_options)
-  for at, sample in samples {
-    invariant Survey.add.calls.size == survey.files.size <= at
-    invariant if survey.files.size == at {
-      Input.load never failed and every done in samples[..at] { Input.load(done) returned _ }
-    }
-
-    document = sample.load() catch e {
-      print_line("{sample.name}: left out, as it {e.reason}", to: report)
-      continue
-    }
-
-    survey.add(sample.name, document)
-  }
-
-  if survey.files.is_empty() {
-    fail Refusal { message: "none of the samples could be used" }
-  }
-
+  survey = survey_samples(samples, code_options, report)
   check_codes(code_options, survey)
   check_kinds(kind_options, survey)
   learned = survey.learn(kind_options)
