@@ -61,7 +61,8 @@
 - The root's own text is a field of the `document` block, so it can get a list of codes or a kind.
   `--kind` also matches a field that was always empty, such as a container.
 - A name with a prefix never matches. If several of an option's names match nothing, all of them are
-  named. Other mistakes in `--kind` are found before any sample is read, and only the first is named.
+  named. Other mistakes in `--kind` are found before any sample is read, and only the first is
+  named.
 
 ### Reports
 - A rare shape is a child, attribute or root that appears, one that's missing or repeated, a kind of
